@@ -1,0 +1,85 @@
+// Where one grower stands: how much of the crop is in, how much lies cut, and what's owed and why.
+//
+// The loads that a grower has left form a queue, in the order of `Priority`. A day's allotment is
+// the front of that queue, and so is any cane that's already cut.
+
+// Whole truckloads. The upper limit keeps exact comparisons of progress within 64 bits.
+pub type Loads = Int where 0 <= it <= 1_000_000_000
+
+// Why a load is in the queue, from the most urgent reason to the least.
+pub type Priority =
+  | stoppage  // lost to a mill stoppage
+  | field     // lost to rain, or to a breakdown of the group's machines
+  | ordinary  // never yet allotted
+  | choice    // missed by the grower's own choice
+
+// Loads that were allotted and not delivered, by the reason.
+pub data Missed { stoppage: Loads = 0, field: Loads = 0, choice: Loads = 0 }
+
+pub fn Missed.total(self) -> Int { @stoppage + @field + @choice }
+
+pub type Account {
+  pub readonly estimate: Loads,
+  pub readonly delivered: Loads = 0,
+  pub readonly cut: Loads = 0,
+  pub readonly owed: Missed = Missed {},
+}
+  // Only cane that the grower still has can be owed, or lie cut.
+  claim @delivered + @owed.total() <= @estimate
+  claim @delivered + @cut <= @estimate
+
+pub fn Account.new(estimate: Loads) -> Account { Account { estimate } }
+
+pub fn Account.left(self) -> Loads { @estimate - @delivered }
+
+// The priority of the load that has `ahead` others before it in this grower's queue.
+pub fn Account.priority(self, ahead: Loads) -> Priority {
+  if ahead < @owed.stoppage { return :stoppage }
+  if ahead < @owed.stoppage + @owed.field { return :field }
+  if ahead < @left() - @owed.choice { :ordinary } else { :choice }
+}
+
+// How many of the first `loads` in the queue make up for missed ones.
+pub fn Account.catch_up(self, loads: Loads) -> Missed {
+  require loads <= @left()
+
+  stoppage = min(loads, @owed.stoppage)
+  field = min(loads - stoppage, @owed.field)
+  choice = max(loads - (@left() - @owed.choice), 0)
+  Missed { stoppage, field, choice }
+}
+
+// Records how much cane lies cut now, in place of any earlier count.
+pub fn Account.set_cut(edit self, loads: Loads) {
+  require loads <= @left()
+
+  @cut = loads
+}
+
+// Records what became of a day's allotment. Its loads leave the front of the queue, and those that
+// were missed join it again under the reason that they were missed for.
+pub fn Account.settle(edit self, allotted: Loads, missed: Missed) {
+  require missed.total() <= allotted <= @left()
+
+  spec before = old self
+  claim @estimate == before.estimate
+  claim @delivered == before.delivered + allotted - missed.total()
+  claim @cut == max(before.cut - (@delivered - before.delivered), 0)
+
+  // Every missed load is owed, and a debt only goes away by being allotted.
+  claim @owed.stoppage == max(before.owed.stoppage - allotted, 0) + missed.stoppage
+  claim @owed.stoppage + @owed.field
+    == max(before.owed.stoppage + before.owed.field - allotted, 0) + missed.stoppage + missed.field
+  claim @owed.choice == min(before.owed.choice, before.left() - allotted) + missed.choice
+
+  restored = @catch_up(allotted)
+  arrived = allotted - missed.total()
+  @owed = Missed {
+    stoppage: @owed.stoppage - restored.stoppage + missed.stoppage,
+    field: @owed.field - restored.field + missed.field,
+    choice: @owed.choice - restored.choice + missed.choice,
+  }
+
+  @delivered += arrived
+  @cut = max(@cut - arrived, 0)
+}
