@@ -1,5 +1,6 @@
 // Shares out one day's capacity, a truckload at a time.
-import ./accounts { Account, Loads, Priority }
+import ./accounts { Account, Loads }
+import ./turns { Line, Turn, turn }
 
 // The most truckloads that the mill, and each harvesting group, can handle in the day.
 pub data Capacity { mill: Loads, groups: List<Loads> }
@@ -7,68 +8,92 @@ pub data Capacity { mill: Loads, groups: List<Loads> }
 // One grower's call on the day's capacity, for the first `ready` loads of their queue.
 pub data Request { group: Size, account: Account, ready: Loads } where ready <= account.left()
 
-// A load's place in the day's order. The fields are compared in turn, and the lowest goes first.
-data Turn { is_standing: Bool, priority: Int, progress: Int, grower: Size }
-
-Turn is Ordered
-
-// Two different fractions of crops differ by at least one part in this many, so rounding to it
-// never makes them equal.
-const progress_scale = 1_000_000_000_000_000_000
-
 // Returns each request's loads. Every load goes to whoever's turn is next, among the growers whose
 // group still has room.
 pub fn allot(requests: [Request], capacity: Capacity) -> List<Loads> {
   require every request in requests { request.group < capacity.groups.size }
 
+  claim result.size == requests.size
+  claim every grower, request in requests { result[grower] <= request.ready }
+  claim result.sum() <= capacity.mill
+  claim every group, limit in capacity.groups { group_total(requests, result, group) <= limit }
+
   var allotted = List<Loads>.filled(requests.size, 0)
   var mill_room = capacity.mill, group_room = copy capacity.groups
-  var waiting = Heap<Turn>()
+  var line = Line.new()
   for grower, request in requests {
-    if request.ready > 0 { waiting.push(turn(request.account, grower, 0), is_earlier) }
+    invariant every waiting: Turn {
+      line.has(waiting) == (waiting.grower < grower and is_next(requests, allotted, waiting))
+    }
+
+    if request.ready > 0 { line.join(turn(request.account, grower, 0)) }
   }
 
   while mill_room > 0 {
-    next = waiting.pop(is_earlier) else break
+    invariant allotted.size == requests.size and group_room.size == capacity.groups.size
+    invariant allotted.sum() + mill_room == capacity.mill
+    invariant every group, limit in capacity.groups {
+      group_total(requests, allotted, group) + group_room[group] == limit
+    }
+
+    invariant every grower, request in requests { allotted[grower] <= request.ready }
+    invariant every waiting: Turn {
+      if line.has(waiting) { is_next(requests, allotted, waiting) }
+    }
+
+    next = line.serve() else break
     grower = next.grower
     request = requests[grower]
     if group_room[request.group] == 0 { continue }
 
     mill_room -= 1
     group_room[request.group] -= 1
+    spec before = allotted
     allotted[grower] += 1
+    proof one_more_load(requests, before, allotted, grower)
     if allotted[grower] < request.ready {
-      waiting.push(turn(request.account, grower, allotted[grower]), is_earlier)
+      line.join(turn(request.account, grower, allotted[grower]))
     }
   }
 
   allotted
 }
 
-fn is_earlier(a: Turn, b: Turn) -> Bool { a < b }
+// All that's allotted to the members of one group.
+pub spec fn group_total(requests: [Request], allotted: [Loads], group: Int) -> Int {
+  range_list(0, requests.size).sum(grower => in_group(requests, allotted, group, grower))
+}
 
-// The turn of the load that has `ahead` others before it in the grower's queue.
-fn turn(account: Account, grower: Size, ahead: Loads) -> Turn {
-  require ahead < account.left()
+spec fn in_group(requests: [Request], allotted: [Loads], group: Int, grower: Int) -> Int {
+  is_listed = 0 <= grower < min(requests.size, allotted.size)
+  if is_listed and requests[grower].group == group { allotted[grower] } else { 0 }
+}
 
-  Turn {
-    is_standing: ahead >= account.cut,
-    priority: Int(account.priority(ahead)),
-    progress: progress(account, ahead),
-    grower,
+// A load adds one to its own group's total, and nothing to any other's.
+proof fn one_more_load(requests: [Request], before: [Loads], after: [Loads], grower: Int) {
+  require 0 <= grower < requests.size, before.size == requests.size, after.size == requests.size
+  require every at in 0..requests.size {
+    after[at] == before[at] + if at == grower { 1 } else { 0 }
+  }
+
+  claim every group: Int {
+    group_total(requests, after, group)
+      == group_total(requests, before, group) + if group == requests[grower].group { 1 } else { 0 }
+  } by {
+    sum_differs_at(
+      range_list(0, requests.size),
+      grower,
+      at => in_group(requests, before, group, at),
+      at => in_group(requests, after, group, at),
+    )
   }
 }
 
-// How far through the crop the middle of that load is. Measuring at the middle favors neither large
-// growers nor small ones (it's the Sainte-Laguë method).
-//
-// Loads that were missed by choice count as progress until they come up again. Otherwise skipping a
-// poor week would put a grower behind, and so earn extra turns in a sweet one.
-fn progress(account: Account, ahead: Loads) -> Int {
-  require ahead < account.left()
-
-  skipped = if account.priority(ahead) is :choice { 0 } else { account.owed.choice }
-  half_loads = 2 * (account.delivered + skipped + ahead) + 1
-  half_loads.mul_div(progress_scale, account.estimate, :floor)
-    else panic("a load is within its crop")
+// Whether this is the turn of a grower's first load that's ready and not yet allotted.
+spec fn is_next(requests: [Request], allotted: [Loads], waiting: Turn) -> Bool {
+  grower = waiting.grower
+  grower < requests.size
+    and grower < allotted.size
+    and allotted[grower] < requests[grower].ready
+    and waiting == turn(requests[grower].account, grower, allotted[grower])
 }

@@ -1,0 +1,70 @@
+// The order in which truckloads are taken.
+import ./accounts { Account, Loads }
+
+// A load's place in the day's order. The fields are compared in turn, and the lowest goes first.
+pub data Turn { is_standing: Bool, priority: Int, progress: Int, grower: Size }
+
+pub Turn is Ordered
+
+// Two different fractions of crops differ by at least one part in this many, so rounding to it
+// never makes them equal.
+const progress_scale = 1_000_000_000_000_000_000
+
+// The turn of the load that has `ahead` others before it in the grower's queue.
+pub fn turn(account: Account, grower: Size, ahead: Loads) -> Turn {
+  require ahead < account.left()
+
+  Turn {
+    is_standing: ahead >= account.cut,
+    priority: Int(account.priority(ahead)),
+    progress: progress(account, ahead),
+    grower,
+  }
+}
+
+// How far through the crop the middle of that load is. Measuring at the middle favors neither large
+// growers nor small ones (it's the Sainte-Laguë method).
+//
+// Loads that were missed by choice count as progress until they come up again. Otherwise skipping a
+// poor week would put a grower behind, and so earn extra turns in a sweet one.
+fn progress(account: Account, ahead: Loads) -> Int {
+  require ahead < account.left()
+
+  skipped = if account.priority(ahead) is :choice { 0 } else { account.owed.choice }
+  half_loads = 2 * (account.delivered + skipped + ahead) + 1
+  half_loads.mul_div(progress_scale, account.estimate, :floor)
+    else panic("a load is within its crop")
+}
+
+// The turns that are waiting to be served.
+pub type Line { turns: Heap<Turn> }
+  claim is_heap(@turns.items(), is_earlier)
+  claim every waiting: Turn { @turns.items().count_of(waiting) <= 1 }
+
+fn is_earlier(a: Turn, b: Turn) -> Bool { a < b }
+
+pub spec fn Line.has(self, waiting: Turn) -> Bool { @turns.items().count_of(waiting) > 0 }
+
+pub fn Line.new() -> Line {
+  claim every other: Turn { not result.has(other) }
+
+  Line { turns: Heap() }
+}
+
+pub fn Line.join(edit self, joining: Turn) {
+  proved require not @has(joining)
+  claim every other: Turn { @has(other) == ((old self).has(other) or other == joining) }
+
+  @turns.push(joining, is_earlier)
+}
+
+// Removes the earliest turn.
+pub fn Line.serve(edit self) -> Turn? {
+  claim if result is some(first) { (old self).has(first) }
+  claim every other: Turn { @has(other) == ((old self).has(other) and result != other) }
+  claim every other: Turn {
+    if (old self).has(other) { result is some(first) and first <= other }
+  }
+
+  @turns.pop(is_earlier)
+}
