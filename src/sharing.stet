@@ -18,6 +18,21 @@ pub fn allot(requests: [Request], capacity: Capacity) -> List<Loads> {
   claim result.sum() <= capacity.mill
   claim every group, limit in capacity.groups { group_total(requests, result, group) <= limit }
 
+  // The mill only has room to spare when nobody can use it.
+  claim result.sum() == capacity.mill or every grower, request in requests {
+    result[grower] == request.ready or is_full(requests, capacity, result, request.group)
+  }
+
+  // Nobody jumps the queue. promises.stet says what that means for a grower.
+  claim every waiter, request in requests {
+    every served, other in requests {
+      if is_passed_over(requests, capacity, result, waiter, served) {
+        turn(other.account, served, result[served] - 1)
+          <= turn(request.account, waiter, result[waiter])
+      }
+    }
+  }
+
   var allotted = List<Loads>.filled(requests.size, 0)
   var mill_room = capacity.mill, group_room = copy capacity.groups
   var line = Line.new()
@@ -41,6 +56,23 @@ pub fn allot(requests: [Request], capacity: Capacity) -> List<Loads> {
       if line.has(waiting) { is_next(requests, allotted, waiting) }
     }
 
+    invariant every grower, request in requests {
+      if allotted[grower] < request.ready and group_room[request.group] > 0 {
+        line.has(turn(request.account, grower, allotted[grower]))
+      }
+    }
+
+    invariant every waiter, request in requests {
+      every served, other in requests {
+        if allotted[waiter] < request.ready
+            and allotted[served] > 0
+            and (request.group == other.group or group_room[request.group] > 0) {
+          turn(other.account, served, allotted[served] - 1)
+            <= turn(request.account, waiter, allotted[waiter])
+        }
+      }
+    }
+
     next = line.serve() else break
     grower = next.grower
     request = requests[grower]
@@ -52,11 +84,37 @@ pub fn allot(requests: [Request], capacity: Capacity) -> List<Loads> {
     allotted[grower] += 1
     proof one_more_load(requests, before, allotted, grower)
     if allotted[grower] < request.ready {
+      proof turns.turns_rise(request.account, grower, allotted[grower])
       line.join(turn(request.account, grower, allotted[grower]))
     }
   }
 
   allotted
+}
+
+// Whether `waiter` has a load ready that could have gone in place of one that `served` was given.
+pub spec fn is_passed_over(
+  requests: [Request],
+  capacity: Capacity,
+  allotted: [Loads],
+  waiter: Int,
+  served: Int,
+) -> Bool {
+  count = min(requests.size, allotted.size)
+  if not (0 <= waiter < count and 0 <= served < count) { return false }
+  group = requests[waiter].group
+  allotted[waiter] < requests[waiter].ready
+    and allotted[served] > 0
+    and (group == requests[served].group or not is_full(requests, capacity, allotted, group))
+}
+
+pub spec fn is_full(
+  requests: [Request],
+  capacity: Capacity,
+  allotted: [Loads],
+  group: Int,
+) -> Bool {
+  capacity.groups.get(group) is some(limit) and group_total(requests, allotted, group) == limit
 }
 
 // All that's allotted to the members of one group.

@@ -36,6 +36,26 @@ fn progress(account: Account, ahead: Loads) -> Int {
     else panic("a load is within its crop")
 }
 
+// A grower's loads come up in the order of their queue, so only the first needs a place in line.
+pub proof fn turns_rise(account: Account, grower: Size, ahead: Loads) {
+  require 0 < ahead < account.left()
+
+  claim turn(account, grower, ahead - 1) <= turn(account, grower, ahead)
+}
+
+// Rounding progress never puts two fractions of crops in the wrong order.
+pub proof fn rounding_keeps_order(a: Int, a_crop: Loads, b: Int, b_crop: Loads) {
+  require a >= 0, b >= 0, a_crop > 0, b_crop > 0
+
+  spec a_rounded = a * progress_scale / a_crop
+  spec b_rounded = b * progress_scale / b_crop
+  claim if a_rounded <= b_rounded { a * b_crop <= b * a_crop }
+
+  prove a_crop * b_crop <= progress_scale
+  prove a * progress_scale * b_crop < (a_rounded + 1) * a_crop * b_crop
+  prove b_rounded * a_crop * b_crop <= b * progress_scale * a_crop
+}
+
 // The turns that are waiting to be served.
 pub type Line { turns: Heap<Turn> }
   claim is_heap(@turns.items(), is_earlier)
