@@ -1,0 +1,49 @@
+import ./samples { july }
+
+fn period(from: Int, to: Int, loads: Loads = 10) -> Period {
+  Period { from: july(from), to: july(to), loads }
+}
+
+fn reading(day: Int, percent: Percent) -> Reading { Reading { date: july(day), percent } }
+
+fn flat() -> List<Reading> { [reading(1, 12), reading(31, 12)] }
+
+test "the mill is shut between periods, which may come in any order" {
+  days = crushing_days([period(5, 5, 7), period(1, 2)], flat())
+  expect days.map(day => day.date) == july(1).through(july(5))
+  expect days.map(day => day.capacity) == [10, 10, 0, 0, 7]
+}
+
+test "sweetness runs straight between points, which may come in any order" {
+  days = crushing_days([period(1, 6)], [reading(4, 14), reading(1, 10), reading(8, 12)])
+  expect days.map(day => "{day.sweetness}").join(" ") == "10.00 11.33 12.67 14.00 13.50 13.00"
+}
+
+test "a season may be one day, even the calendar's last" {
+  date = Date.of(9999, 12, 31) else panic("that's a date")
+  expect crushing_days([Period { from: date, to: date, loads: 1 }], [Reading { date, percent: 9 }])
+    == [CrushingDay { date, capacity: 1, sweetness: 9 }]
+}
+
+test "a calendar that leaves a day in doubt is refused" {
+  expect crushing_days([], flat()) fails CalendarError.no_periods
+  expect crushing_days([period(1, 3), period(3, 4)], flat()) fails CalendarError.two_capacities(
+    Date { day: 3, .. }
+  )
+  expect crushing_days([period(1, 9), period(4, 5)], flat()) fails CalendarError.two_capacities(
+    Date { day: 4, .. }
+  )
+  expect crushing_days([period(1, 2)], flat() + [reading(1, 13)]) fails CalendarError.two_readings(
+    Date { day: 1, .. }
+  )
+  expect crushing_days([period(1, 2)], []) fails CalendarError.outside_curve(Date { day: 1, .. })
+  expect crushing_days([period(1, 2)], [reading(2, 12)]) fails CalendarError.outside_curve(Date {
+    day: 1,
+    ..,
+  })
+
+  expect crushing_days([period(1, 2)], [reading(1, 12)]) fails CalendarError.outside_curve(Date {
+    day: 2,
+    ..,
+  })
+}
