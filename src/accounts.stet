@@ -56,6 +56,24 @@ pub fn Account.set_cut(edit self, loads: Loads) {
   @cut = loads
 }
 
+// Changes the size of the crop. A smaller one loses its ordinary loads first, and then whatever is
+// at the back of the queue.
+pub fn Account.set_estimate(edit self, estimate: Loads) {
+  require @delivered + @cut <= estimate
+
+  claim @estimate == estimate and @delivered == old @delivered and @cut == old @cut
+
+  // A debt is only written off when there's no cane left to deliver for it.
+  claim @owed.total() == min(old @owed.total(), @left())
+  claim @owed.stoppage == min(old @owed.stoppage, @left())
+
+  left = estimate - @delivered
+  stoppage = min(@owed.stoppage, left)
+  field = min(@owed.field, left - stoppage)
+  @owed = Missed { stoppage, field, choice: min(@owed.choice, left - stoppage - field) }
+  @estimate = estimate
+}
+
 // Records what became of a day's allotment. Its loads leave the front of the queue, and those that
 // were missed join it again under the reason that they were missed for.
 pub fn Account.settle(edit self, allotted: Loads, missed: Missed) {

@@ -31,3 +31,12 @@ test "cut cane is delivered first, and stays cut until it is" {
   account.settle(3, Missed {})
   expect account.cut == 0
 }
+
+test "a smaller estimate loses ordinary loads first, and a stoppage's last" {
+  var account = Account.new(10)
+  account.settle(4, Missed { stoppage: 1, field: 1, choice: 1 })
+  account.set_estimate(4)
+  expect account.queue() == [:stoppage, :field, :choice]
+  account.set_estimate(2)
+  expect account.queue() == [:stoppage]
+}

@@ -2,6 +2,8 @@
 import ./accounts { Account, Loads, Missed }
 import ./calendar { CrushingDay, Period, Reading }
 import ./names { Names }
+import ./notices { GrowerLoads, Notice, NoticeError }
+import ./setbacks { Setback, missed_loads }
 import ./sharing { Capacity, Request }
 
 // All that the mill supplies before the season.
@@ -30,6 +32,7 @@ pub type Season {
   pub readonly days_closed: Size = 0,
   pub readonly members: List<Member>,
   groups: List<Group>,
+  group_capacities: List<Loads>,  // today's
   grower_names: Names,
   group_names: Names,
 }
@@ -52,16 +55,41 @@ pub fn Season.new(mill: Mill) -> Season {
     group_names: Names.new(:group, mill.groups.map(group => group.name)),
     members,
     groups: mill.groups,
+    group_capacities: usual_capacities(mill.groups),
   }
 }
+
+fn usual_capacities(groups: [Group]) -> List<Loads> { groups.map(group => group.capacity) }
 
 // The first day that hasn't been closed, or none once the season is over.
 pub fn Season.today(self) -> CrushingDay? { @days.get(@days_closed) }
 
+// Takes in news that bears on today's allotments.
+pub fn Season.note(edit self, notice: Notice) {
+  claim if fails { identical(self, old self) }
+
+  if @today() is none { fail SeasonIsOver {} }
+  match notice {
+    :cut(GrowerLoads { grower, loads }) => {
+      edit account = @members[@grower_names.position(grower)].account
+      if loads > account.left() { fail NoticeError.too_much_cut(grower, account.left()) }
+      account.set_cut(loads)
+    }
+    :estimate(GrowerLoads { grower, loads }) => {
+      edit account = @members[@grower_names.position(grower)].account
+      least = account.delivered + account.cut
+      if loads < least { fail NoticeError.estimate_too_low(grower, least) }
+      account.set_estimate(loads)
+    }
+    :mill_capacity(mill) => @days[@days_closed].capacity = mill.loads
+    :group_capacity(group) => @group_capacities[@group_names.position(group.group)] = group.loads
+  }
+}
+
 // Today's capacity, with the groups in the mill's order.
 pub fn Season.capacity(self) -> Capacity {
   today = @today() else fail SeasonIsOver {}
-  Capacity { mill: today.capacity, groups: @groups.map(group => group.capacity) }
+  Capacity { mill: today.capacity, groups: @group_capacities }
 }
 
 // Each member's call on today's capacity, which is for all that they have left.
@@ -101,17 +129,25 @@ pub data Delivery { allotment: Allotment, missed: Missed }
 
 pub fn Delivery.loads(self) -> Loads { @allotment.loads - @missed.total() }
 
-// Records that today's allotments were delivered, and moves on to the next day.
-pub fn Season.close_day(edit self) -> DayReport {
+// Records that today's allotments were delivered, apart from what the setbacks cost, and moves on
+// to the next day.
+pub fn Season.close_day(edit self, setbacks: [Setback] = []) -> DayReport {
+  claim if fails { identical(self, old self) }
+
   day = @today() else fail SeasonIsOver {}
   allotments = @allotments()
+  var allotted = @requests()
+  for at, allotment in allotments { allotted[at].ready = allotment.loads }
+  missed = missed_loads(allotted, @capacity(), setbacks, @grower_names, @group_names)
+
   var deliveries = List<Delivery>()
   for at, allotment in take allotments {
     if allotment.loads == 0 { continue }
-    @members[at].account.settle(allotment.loads, Missed {})
-    deliveries.push(Delivery { allotment, missed: Missed {} })
+    @members[at].account.settle(allotment.loads, missed[at])
+    deliveries.push(Delivery { allotment, missed: missed[at] })
   }
 
   @days_closed += 1
+  @group_capacities = usual_capacities(@groups)
   DayReport { day, deliveries }
 }

@@ -1,5 +1,7 @@
 import ./names { NameError }
+import ./notices { GroupLoads, MillLoads }
 import ./samples { group, july, mill, small_mill }
+import ./setbacks { Breakdown, Cause, MoreThanAllotted, Rain, Shortfall, Stoppage }
 
 fn Season.loads(self) -> List<Loads> { @allotments().map(allotment => allotment.loads) }
 
@@ -44,4 +46,116 @@ test "a grower can't be in two groups" {
     group("A", 1, [("Ann", 1)]),
     group("B", 1, [("Ann", 1)]),
   ])) fails NameError.repeated(:grower, "Ann")
+}
+
+fn Season.owed(self) -> List<Missed> { @members.map(member => member.account.owed) }
+
+fn miss(grower: Str, loads: Loads, cause: Cause) -> Setback {
+  :missed(Shortfall { grower, loads, cause })
+}
+
+test "a stoppage is shared fairly, and restored the next day" {
+  var season = Season.new(small_mill())
+  report = season.close_day([:mill_stoppage(Stoppage { capacity: 4 })])
+  expect report.deliveries.map(delivery => delivery.loads()) == [1, 1, 2]
+  expect season.allotments().map(allotment => allotment.catch_up.stoppage) == [1, 2, 3]
+  _ = season.close_day()
+  expect season.owed() == [Missed {}, Missed {}, Missed {}]
+}
+
+test "a group catches up after rain as fast as its machines allow, until all are level" {
+  var season = Season.new(small_mill())
+  for _ in 0..2 { _ = season.close_day([:rain(Rain { group: "South" })]) }
+  expect season.left() == [17, 25, 50]
+  expect season.loads() == [1, 1, 8]
+  for _ in 0..3 { _ = season.close_day() }
+  expect season.left() == [12, 19, 31]  // 38 loads of the 100 are in.
+}
+
+test "rain that names no group falls on them all" {
+  var season = Season.new(small_mill())
+  _ = season.close_day([:rain(Rain { capacity: 1 })])
+  expect season.owed() == [Missed { field: 2 }, Missed { field: 2 }, Missed { field: 4 }]
+}
+
+test "loads missed by choice wait until everyone's other loads are in" {
+  var season = Season.new(small_mill())
+  _ = season.close_day([miss("Ann", 2, :choice), miss("Bob", 2, :mill_stoppage)])
+  expect season.allotments()[1].catch_up == Missed { stoppage: 2 }
+  for _ in 0..9 { _ = season.close_day() }
+  expect season.left() == [2, 1, 1]
+  expect season.allotments()[0].catch_up == Missed { choice: 2 }
+}
+
+test "a load is lost at the first step that fails it, whatever the order of the setbacks" {
+  setbacks: List<Setback> = [
+    :mill_stoppage(Stoppage {}),
+    :breakdown(Breakdown { group: "South", capacity: 1 }),
+    miss("Ann", 1, :choice),
+  ]
+
+  var season = Season.new(small_mill())
+  _ = season.close_day(if each(false, true) { setbacks.reversed() } else { setbacks })
+  expect season.owed()
+    == [Missed { stoppage: 1, choice: 1 }, Missed { stoppage: 3 }, Missed { stoppage: 1, field: 4 }]
+}
+
+test "a setback that can't be right is refused, and the day stays open" {
+  var season = Season.new(small_mill())
+  expect season.close_day([miss("Ann", 2, :rain), miss("Ann", 1, :choice)]) fails MoreThanAllotted {
+    grower: "Ann",
+    allotted: 2,
+  }
+
+  expect season.close_day([miss("Dee", 1, :rain)]) fails NameError.unknown(:grower, "Dee")
+  expect season.close_day([:rain(Rain { group: "Ann" })]) fails NameError.unknown(:group, "Ann")
+  expect season.today()?.date == july(1)
+}
+
+fn cut(grower: Str, loads: Loads) -> Notice { :cut(GrowerLoads { grower, loads }) }
+
+fn estimate(grower: Str, loads: Loads) -> Notice { :estimate(GrowerLoads { grower, loads }) }
+
+test "cut cane goes first, within its group's capacity, and the others then draw level" {
+  var season = Season.new(small_mill())
+  season.note(cut("Ann", 10))
+  expect season.loads() == [8, 0, 2]
+  _ = season.close_day()
+  expect season.allotments()[0].cut == 2
+  for _ in 0..4 { _ = season.close_day() }
+  expect season.left() == [10, 15, 25]
+}
+
+test "cut cane is what gets through a stoppage" {
+  var season = Season.new(small_mill())
+  season.note(cut("Ann", 2))
+  report = season.close_day([:mill_stoppage(Stoppage { capacity: 2 })])
+  expect report.deliveries.map(delivery => delivery.loads()) == [2, 0, 0]
+}
+
+test "capacity that's announced in time goes to others, and lasts one day" {
+  var season = Season.new(small_mill())
+  season.note(:group_capacity(GroupLoads { group: "South", loads: 0 }))
+  season.note(:mill_capacity(MillLoads { loads: 5 }))
+  expect season.loads() == [2, 3, 0]
+  _ = season.close_day()
+  expect season.capacity() == Capacity { mill: 10, groups: [8, 8] }
+  expect season.loads() == [1, 2, 7]
+}
+
+test "a new estimate changes the shares" {
+  var season = Season.new(small_mill())
+  season.note(estimate("Ann", 120))
+  expect season.loads() == [6, 2, 2]
+}
+
+test "a notice that contradicts the account is refused" {
+  var season = Season.new(small_mill(days: 2))
+  _ = season.close_day()
+  expect season.note(cut("Ann", 19)) fails NoticeError.too_much_cut("Ann", 18)
+  season.note(cut("Ann", 3))
+  expect season.note(estimate("Ann", 4)) fails NoticeError.estimate_too_low("Ann", 5)
+  season.note(estimate("Ann", 5))
+  season.finish()
+  expect season.note(cut("Ann", 0)) fails SeasonIsOver {}
 }
