@@ -17,6 +17,7 @@ pub fn group(name: Str, capacity: Loads, growers: [(Text, Loads)]) -> Group {
 // A season from the first of July, whose cane is sweetest on the sixth.
 pub fn mill(days: Int, loads: Loads, groups: [Group]) -> Mill {
   Mill {
+    tonnes_per_load: 20,
     capacity: [Period { from: july(1), to: july(days), loads }],
     sweetness: [
       Reading { date: july(1), percent: 10 },

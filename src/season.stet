@@ -1,13 +1,19 @@
 // A crushing season, run a day at a time. This is where a user of the library starts.
 import ./accounts { Account, Loads, Missed }
-import ./calendar { CrushingDay, Period, Reading }
+import ./calendar { CrushingDay, Period, Reading, Sweetness }
 import ./names { Names }
 import ./notices { GrowerLoads, Notice, NoticeError }
 import ./setbacks { Setback, missed_loads }
 import ./sharing { Capacity, Request }
+import ./timing { LoadWeight, Tally, Tonnes }
 
 // All that the mill supplies before the season.
-pub data Mill { capacity: List<Period>, sweetness: List<Reading>, groups: List<Group> }
+pub data Mill {
+  tonnes_per_load: LoadWeight,
+  capacity: List<Period>,
+  sweetness: List<Reading>,
+  groups: List<Group>,
+}
 
 // Growers who share harvesting machines, which can send in `capacity` loads a day among them.
 pub data Group { name: Text, capacity: Loads, growers: List<Grower> }
@@ -15,7 +21,7 @@ pub data Group { name: Text, capacity: Loads, growers: List<Grower> }
 pub data Grower { name: Text, estimate: Loads }
 
 // A grower during the season. `group` is a position in the season's groups.
-pub data Member { name: Text, group: Size, account: Account }
+pub data Member { name: Text, group: Size, account: Account, tally: Tally = Tally {} }
 
 // One grower's loads for a day. Of those, `cut` are already cut, and `catch_up` make up for missed
 // ones. A load can be both.
@@ -31,6 +37,7 @@ pub type Season {
   pub readonly days: List<CrushingDay>,
   pub readonly days_closed: Size = 0,
   pub readonly members: List<Member>,
+  tonnes_per_load: LoadWeight,
   groups: List<Group>,
   group_capacities: List<Loads>,  // today's
   grower_names: Names,
@@ -54,6 +61,7 @@ pub fn Season.new(mill: Mill) -> Season {
     grower_names: Names.new(:grower, members.map(member => member.name)),
     group_names: Names.new(:group, mill.groups.map(group => group.name)),
     members,
+    tonnes_per_load: mill.tonnes_per_load,
     groups: mill.groups,
     group_capacities: usual_capacities(mill.groups),
   }
@@ -143,11 +151,44 @@ pub fn Season.close_day(edit self, setbacks: [Setback] = []) -> DayReport {
   var deliveries = List<Delivery>()
   for at, allotment in take allotments {
     if allotment.loads == 0 { continue }
-    @members[at].account.settle(allotment.loads, missed[at])
-    deliveries.push(Delivery { allotment, missed: missed[at] })
+    delivery = Delivery { allotment, missed: missed[at] }
+    edit member = @members[at]
+    member.account.settle(delivery.allotment.loads, delivery.missed)
+    member.tally.add(delivery.loads(), @tonnes_per_load, day.sweetness)
+    deliveries.push(delivery)
   }
 
   @days_closed += 1
   @group_capacities = usual_capacities(@groups)
   DayReport { day, deliveries }
+}
+
+// One grower's season so far. `sweetness` is their average, and `gain` is negative for a loss.
+pub data Outcome {
+  grower: Text,
+  group: Text,
+  delivered: Loads,
+  left: Loads,
+  sweetness: Sweetness?,
+  sugar: Tonnes,
+  gain: Tonnes,
+}
+
+// Each member's gain or loss from timing, over the days that have been closed.
+pub fn Season.outcomes(self) -> List<Outcome> {
+  claim result.sum(outcome => outcome.gain.units) == 0
+
+  gains = timing.gains(@members.map(member => member.tally))
+  List.filled_by(@members.size, at => {
+    member = @members[at]
+    Outcome {
+      grower: member.name,
+      group: @groups[member.group].name,
+      delivered: member.account.delivered,
+      left: member.account.left(),
+      sweetness: member.tally.average_sweetness(),
+      sugar: member.tally.sugar,
+      gain: gains[at],
+    }
+  })
 }

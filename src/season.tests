@@ -159,3 +159,29 @@ test "a notice that contradicts the account is refused" {
   season.finish()
   expect season.note(cut("Ann", 0)) fails SeasonIsOver {}
 }
+
+fn Season.gains(self) -> List<Tonnes> { @outcomes().map(outcome => outcome.gain) }
+
+test "growers who advance together neither gain nor lose" {
+  var season = Season.new(small_mill())
+  season.finish()
+  expect season.gains() == [0, 0, 0]
+  expect season.outcomes()[0] == Outcome {
+    grower: "Ann",
+    group: "North",
+    delivered: 20,
+    left: 0,
+    sweetness: 13,
+    sugar: 52,
+    gain: 0,
+  }
+}
+
+test "only loads that arrive count toward a gain" {
+  var season = Season.new(small_mill())
+  _ = season.close_day([miss("Cho", 5, :choice)])
+  _ = season.close_day([miss("Ann", 2, :choice), miss("Bob", 3, :choice)])
+
+  // Five loads came at 10% and five at 11%, and half a point of 20 tonnes is 0.1.
+  expect season.gains() == [-0.2, -0.3, 0.5]
+}
