@@ -1,4 +1,5 @@
 // What the mill learns before it issues a day's allotments.
+import json { Json }
 import ./accounts { Loads }
 
 pub type Notice =
@@ -6,6 +7,8 @@ pub type Notice =
   | estimate(GrowerLoads)       // the whole crop, including what's been delivered
   | mill_capacity(MillLoads)    // for today only
   | group_capacity(GroupLoads)  // for today only
+
+pub Notice is Json { tag = :member("type") }
 
 pub data GrowerLoads { grower: Text, loads: Loads }
 pub data GroupLoads { group: Text, loads: Loads }

@@ -1,4 +1,6 @@
 // A crushing season, run a day at a time. This is where a user of the library starts.
+import json { Json }
+import time { Date }
 import ./accounts { Account, Loads, Missed }
 import ./calendar { CrushingDay, Period, Reading, Sweetness }
 import ./names { Names }
@@ -14,6 +16,8 @@ pub data Mill {
   sweetness: List<Reading>,
   groups: List<Group>,
 }
+
+pub Mill is Json
 
 // Growers who share harvesting machines, which can send in `capacity` loads a day among them.
 pub data Group { name: Text, capacity: Loads, growers: List<Grower> }
@@ -71,6 +75,11 @@ fn usual_capacities(groups: [Group]) -> List<Loads> { groups.map(group => group.
 
 // The first day that hasn't been closed, or none once the season is over.
 pub fn Season.today(self) -> CrushingDay? { @days.get(@days_closed) }
+
+// Whether the date is today or a later day of the season.
+pub fn Season.is_open_on(self, date: Date) -> Bool {
+  @today() is some(today) and @days.last() is some(last) and today.date <= date <= last.date
+}
 
 // Takes in news that bears on today's allotments.
 pub fn Season.note(edit self, notice: Notice) {

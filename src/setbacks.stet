@@ -1,9 +1,12 @@
 // What can go wrong after a day's allotments are issued, and whose loads it costs.
+import json { Json }
 import ./accounts { Loads, Missed }
 import ./names { Names }
 import ./sharing { Capacity, Request }
 
 pub type Setback = mill_stoppage(Stoppage) | rain(Rain) | breakdown(Breakdown) | missed(Shortfall)
+
+pub Setback is Json { tag = :member("type") }
 
 // In each of these three, `capacity` is how many loads could still be handled that day.
 pub data Stoppage { capacity: Loads = 0 }

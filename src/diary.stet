@@ -1,0 +1,49 @@
+// Runs a season from a diary of the days on which something happened.
+import json { Json }
+import time { Date }
+import ./notices { Notice }
+import ./season { DayReport, Season }
+import ./setbacks { Setback }
+
+pub data Entry { date: Date, notices: List<Notice> = [], setbacks: List<Setback> = [] }
+
+pub Entry is Json
+
+pub data BadEntry { date: Date, reason: Text }
+
+pub BadEntry is Shown {
+  fn text(self) -> Text { "{@date}: {@reason}" }
+}
+
+// Closes each open day, up to and including `through` if that's given, and reports on them. A day
+// with no entry goes as allotted, so beyond the diary's end this is a forecast. Entries may be in
+// any order, and several may share a date. If one is bad, the days before it stay closed.
+pub fn replay(edit season: Season, entries: [Entry], through: Date? = none) -> List<DayReport> {
+  for entry in entries {
+    if not season.is_open_on(entry.date) {
+      fail BadEntry { date: entry.date, reason: "not an open day of the season" }
+    }
+  }
+
+  by_date = entries.group_by(entry => entry.date)
+  var reports = List<DayReport>()
+  while season.today() is some(today) {
+    date = today.date
+    if through is some(last) and date > last { break }
+    report = run_day(edit season, by_date.get(date) else []) catch problem {
+      fail BadEntry { date, reason: "{problem}" }
+    }
+
+    reports.push(report)
+  }
+
+  reports
+}
+
+fn run_day(edit season: Season, entries: [Entry]) -> DayReport {
+  for entry in entries {
+    for notice in entry.notices { season.note(notice) }
+  }
+
+  season.close_day(entries.flat_map(entry => entry.setbacks))
+}

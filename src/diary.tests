@@ -1,0 +1,42 @@
+import ./samples { july, small_mill }
+
+fn deliveries(diary: Str, through: Date? = none) -> List<List<Int>> {
+  var season = Season.new(small_mill())
+  reports = replay(edit season, json.decode_strict<List<Entry>>(diary), through)
+  reports.map(report => report.deliveries.map(delivery => Int(delivery.loads())))
+}
+
+test "with no diary, the whole season goes as allotted" {
+  expect deliveries("[]") == List.filled(10, copy [2, 3, 5][..]) + [[], []]
+}
+
+test "entries may be in any order, and share a date" {
+  diary = """
+    [\{"date": "2027-07-02", "setbacks": [\{"type": "mill_stoppage"}]},
+     \{"date": "2027-07-01", "setbacks": [\{"type": "breakdown", "group": "North"}]},
+     \{"date": "2027-07-01", "notices": [\{"type": "cut", "grower": "Cho", "loads": 8}]}]
+    """
+  expect deliveries(diary, july(2)) == [[0, 0, 8], [0, 0, 0]]
+}
+
+test "a bad entry is named by its date" {
+  expect deliveries(`[{"date": "2027-07-13"}]`) fails BadEntry {
+    reason: "not an open day of the season",
+    ..,
+  }
+
+  expect deliveries(`[{"date": "2027-06-30"}]`) fails BadEntry {
+    reason: "not an open day of the season",
+    ..,
+  }
+
+  expect deliveries(
+    `[{"date": "2027-07-03", "setbacks": [{"type": "rain", "group": "East"}]}]`
+  ) fails BadEntry { date: Date { day: 3, .. }, reason: "no group is named \"East\"" }
+}
+
+test "an entry for a day that's already closed isn't silently dropped" {
+  var season = Season.new(small_mill())
+  _ = season.close_day()
+  expect replay(edit season, [Entry { date: july(1) }]) fails BadEntry { .. }
+}
