@@ -1,0 +1,66 @@
+// Lays out the daily allotments and the gains from timing, for a terminal or a spreadsheet.
+import csv
+import unicode
+import ./season { DayReport, Outcome }
+
+// The first row is the header. The first `label_columns` hold words, and the rest hold numbers.
+pub type Table { rows: List<List<Text>>, label_columns: Size }
+
+pub fn allotments(days: [DayReport]) -> Table {
+  var rows: List<List<Text>> = [
+    ["date", "group", "grower", "allotted", "cut", "stoppage", "field", "choice", "delivered"],
+  ]
+  for report in days {
+    for delivery in report.deliveries {
+      allotment = delivery.allotment
+      rows.push([
+        "{report.day.date}",
+        allotment.group,
+        allotment.grower,
+        "{allotment.loads}",
+        "{allotment.cut}",
+        "{allotment.catch_up.stoppage}",
+        "{allotment.catch_up.field}",
+        "{allotment.catch_up.choice}",
+        "{delivery.loads()}",
+      ])
+    }
+  }
+
+  Table { rows, label_columns: 3 }
+}
+
+pub fn timing(outcomes: [Outcome]) -> Table {
+  var rows: List<List<Text>> = [
+    ["group", "grower", "delivered", "left", "sweetness", "sugar", "gain"],
+  ]
+  for outcome in outcomes {
+    rows.push([
+      outcome.group,
+      outcome.grower,
+      "{outcome.delivered}",
+      "{outcome.left}",
+      if outcome.sweetness is some(average) { "{average}" } else { "" },
+      "{outcome.sugar}",
+      "{outcome.gain}",
+    ])
+  }
+
+  Table { rows, label_columns: 2 }
+}
+
+pub fn Table.aligned(self) -> Text {
+  alignments = List<unicode.Align>.filled_by(@rows[0].size, column => if column < @label_columns {
+    :left
+  } else {
+    :right
+  })
+
+  unicode.format_table(@rows, alignments)
+}
+
+pub fn Table.csv(self) -> Text {
+  var writer = csv.Writer.for_people(',', line_ending: :lf)
+  for row in @rows { writer.write_row(row) }
+  writer.take_text()
+}
