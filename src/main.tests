@@ -72,3 +72,51 @@ test "a reader that goes away ends the tool with 141" with scenarios {
     expect process.wait_for_exit(1m) == 141
   })
 }
+
+// Each is one mistake in the mill's file, made by replacing its first `good` with `bad`.
+table Mistake     | good: Str               | bad: Str                 | message: Str {
+  part_of_a_load  | `"loads": 4`            | `"loads": 4.5`           | `"capacity[0].loads": must be a whole number`
+  negative_crop   | `"estimate": 4`         | `"estimate": -4`         | `"groups[0].growers[0].estimate": must be 0 to 1000000000`
+  huge_crop       | `"estimate": 4`         | `"estimate": 1000000001` | `"groups[0].growers[0].estimate": must be 0 to 1000000000`
+  empty_trucks    | `"tonnes_per_load": 20` | `"tonnes_per_load": 0`   | `"tonnes_per_load": must be more than 0 and at most 1000`
+  too_sweet       | `"percent": 14`         | `"percent": 140`         | `"sweetness[1].percent": must be 0 to 100`
+  misspelled      | `"growers"`             | `"grower"`               | `"groups[0]": line 1: grower isn't allowed here. Did you mean growers?`
+  backward_period | `"to": "2027-07-02"`    | `"to": "2027-06-02"`     | `"capacity[0]": ends before it starts`
+  short_curve     | `"to": "2027-07-02"`    | `"to": "2027-07-03"`     | `the sweetness curve doesn't reach 2027-07-03`
+  same_name       | `"Bob"`                 | `"ann"`                  | `two growers are named "ann"`
+}
+
+test "a mistake in the mill exits with 1, and says where" with scenarios {
+  mistake = each(Mistake.all)
+  (before, some(after)) = mill_json.cut_text(mistake.good) else panic("the mill has that text")
+  with_tool(() => {
+    write_file("mill", "{before}{mistake.bad}{after}")
+    expect run_command("timing mill")
+      == CommandResult { exit_code: 1, stderr: "cane-shares: mill: {mistake.message}\n" }
+  })
+}
+
+test "a mistake in the diary exits with 1, and prints no report" with scenarios {
+  with_tool(() => {
+    write_file("diary", diary_json.replace(`"loads": 2`, `"loads": 3`))
+    expect run_command("allotments mill --diary diary") == CommandResult {
+      exit_code: 1,
+      stderr: "cane-shares: diary: 2027-07-01: \"Bob\" can't miss more than the 2 loads allotted\n",
+    }
+  })
+}
+
+test "damaged input is read or refused, and never crashes the tool" (
+  is_diary: Bool,
+  position: u16,
+  new_byte: u8?,
+) with scenarios {
+  var input = copy (if is_diary { diary_json } else { mill_json }).bytes
+  at = Int(position) % input.size
+  if new_byte is some(byte) { input[at] = byte } else { input.truncate(at) }
+  with_tool(() => {
+    write_file(if is_diary { "diary" } else { "mill" }, input)
+    result = run_command("timing mill --diary diary")
+    expect if result.stdout.is_empty() { result.exit_code == 1 } else { result.exit_code == 0 }
+  })
+}
