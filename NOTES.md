@@ -21,3 +21,26 @@
 5. The mill doesn't stand idle while I have cane and my group has room.
 6. No load of mine is forgotten or counted twice, and I'm never allotted more than I have left.
 7. What some growers gain from timing is exactly what the others lose.
+
+## Other rules that a user would notice
+- The mill is filled from the first day, so spare capacity ends the season early. If there's too
+  little, the cane that's left shows in the timing report, and the command warns of it.
+- Shares look only at today. A group isn't sent ahead because it will be short of capacity later.
+- Cut cane counts against its group's capacity, like any other load.
+- Progress is measured at the middle of a load, and a tie goes to the grower who is listed first.
+- Loads missed by choice count as progress until they come up again, so skipping earns no turns.
+- A load that's missed again is owed once, under the latest cause.
+- A load is lost at the first step that fails it: the grower's own `missed`, then the group, then the
+  mill. The capacity that a setback leaves is shared by the usual order, among the loads allotted.
+- Room that a setback frees isn't offered to others that day. Room that a notice frees is.
+- A setback doesn't mark cane as cut. Only a `cut` notice does, and deliveries then use it up.
+- Nobody delivers more than their allotment. A larger crop needs a new estimate.
+- A smaller estimate drops ordinary loads first, then those missed by choice, to rain or a
+  breakdown, and to a stoppage. It can't be under what's delivered plus what's cut.
+- A day's notices apply in the order given, and a later one replaces an earlier one on the same thing.
+- The mill is shut between periods of capacity. Periods can't overlap.
+- Sweetness runs straight between the curve's points, to 0.01%, and is the same for every grower.
+  The curve has to cover the whole season. A load's sugar is rounded to the kilogram.
+- Names ignore case and spaces at either end. No two growers, and no two groups, may share one.
+- With `--date` or `--through`, later diary entries are checked only for their form and their dates.
+- To keep the arithmetic exact, a count of loads is at most a billion, and a load 1,000 tonnes.
