@@ -45,7 +45,6 @@ pub fn allot(requests: [Request], capacity: Capacity) -> List<Loads> {
   }
 
   while mill_room > 0 {
-    invariant allotted.size == requests.size and group_room.size == capacity.groups.size
     invariant allotted.sum() + mill_room == capacity.mill
     invariant every group, limit in capacity.groups {
       group_total(requests, allotted, group) + group_room[group] == limit

@@ -51,6 +51,7 @@ pub proof fn rounding_keeps_order(a: Int, a_crop: Loads, b: Int, b_crop: Loads) 
   spec b_rounded = b * progress_scale / b_crop
   claim if a_rounded <= b_rounded { a * b_crop <= b * a_crop }
 
+  // The fractions are equal or at least 1 / (a_crop * b_crop) apart, and rounding loses less.
   prove a_crop * b_crop <= progress_scale
   prove a * progress_scale * b_crop < (a_rounded + 1) * a_crop * b_crop
   prove b_rounded * a_crop * b_crop <= b * progress_scale * a_crop
