@@ -37,6 +37,8 @@ test "a smaller estimate loses ordinary loads first, and a stoppage's last" {
   account.settle(4, Missed { stoppage: 1, field: 1, choice: 1 })
   account.set_estimate(4)
   expect account.queue() == [:stoppage, :field, :choice]
+  account.set_estimate(3)
+  expect account.queue() == [:stoppage, :field]
   account.set_estimate(2)
   expect account.queue() == [:stoppage]
 }

@@ -19,6 +19,11 @@ test "sweetness runs straight between points, which may come in any order" {
   expect days.map(day => "{day.sweetness}").join(" ") == "10.00 11.33 12.67 14.00 13.50 13.00"
 }
 
+test "sweetness that's halfway between two hundredths goes to the even one" {
+  days = crushing_days([period(1, 5)], [reading(1, 10), reading(5, 10.02)])
+  expect days.map(day => "{day.sweetness}").join(" ") == "10.00 10.00 10.01 10.02 10.02"
+}
+
 test "a season may be one day, even the calendar's last" {
   date = Date.of(9999, 12, 31) else panic("that's a date")
   expect crushing_days([Period { from: date, to: date, loads: 1 }], [Reading { date, percent: 9 }])

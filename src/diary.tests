@@ -19,6 +19,22 @@ test "entries may be in any order, and share a date" {
   expect deliveries(diary, july(2)) == [[0, 0, 8], [0, 0, 0]]
 }
 
+test "a later notice replaces an earlier one, in the same entry or another" {
+  first = `{"type": "mill_capacity", "loads": 1}`
+  second = `{"type": "mill_capacity", "loads": 4}`
+  between = each(", ", `]}, {"date": "2027-07-01", "notices": [`)
+  diary = `[{"date": "2027-07-01", "notices": [` + first + between + second + "]}]"
+  expect deliveries(diary, july(1)) == [[1, 1, 2]]
+}
+
+test "the setbacks of every entry for a date count" {
+  diary = """
+    [\{"date": "2027-07-01", "setbacks": [\{"type": "breakdown", "group": "North"}]},
+     \{"date": "2027-07-01", "setbacks": [\{"type": "mill_stoppage", "capacity": 3}]}]
+    """
+  expect deliveries(diary, july(1)) == [[0, 0, 3]]
+}
+
 test "a bad entry is named by its date" {
   expect deliveries(`[{"date": "2027-07-13"}]`) fails BadEntry {
     reason: "not an open day of the season",

@@ -87,6 +87,42 @@ test "loads missed by choice wait until everyone's other loads are in" {
   expect season.allotments()[0].catch_up == Missed { choice: 2 }
 }
 
+test "one grower's missed loads are owed under their cause" {
+  (cause, owed) = each(
+    (Cause.mill_stoppage, Missed { stoppage: 2 }),
+    (Cause.rain, Missed { field: 2 }),
+    (Cause.breakdown, Missed { field: 2 }),
+    (Cause.choice, Missed { choice: 2 }),
+  )
+
+  var season = Season.new(small_mill())
+  _ = season.close_day([miss("Bob", 2, cause)])
+  expect season.owed() == [Missed {}, owed, Missed {}]
+}
+
+test "of two stoppages in a day, the lower sets the capacity" {
+  (first, second) = each((4, 7), (7, 4))
+  var season = Season.new(small_mill())
+  report = season.close_day([
+    :mill_stoppage(Stoppage { capacity: first }),
+    :mill_stoppage(Stoppage { capacity: second }),
+  ])
+
+  expect report.deliveries.map(delivery => delivery.loads()) == [1, 1, 2]
+}
+
+test "of a group's rain and its breakdown, the lower sets the capacity" {
+  (rain, breakdown) = each((1, 3), (3, 1))
+  setbacks: List<Setback> = [
+    :rain(Rain { group: each(none, some("South")), capacity: rain }),
+    :breakdown(Breakdown { group: "South", capacity: breakdown }),
+  ]
+
+  var season = Season.new(small_mill())
+  _ = season.close_day(if each(false, true) { setbacks.reversed() } else { setbacks })
+  expect season.owed()[2] == Missed { field: 4 }
+}
+
 test "a load is lost at the first step that fails it, whatever the order of the setbacks" {
   setbacks: List<Setback> = [
     :mill_stoppage(Stoppage {}),

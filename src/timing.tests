@@ -11,6 +11,14 @@ test "a tally weighs the sugar in each load" {
   expect Tally {}.average_sweetness() is none
 }
 
+test "each load's sugar is rounded to the nearest kilogram, and a tie to the even one" {
+  expect tally([(1, 13.25)], 22.5).sugar == 2.981  // from 2.98125
+  expect tally([(1, 13.23)], 22.5).sugar == 2.977  // from 2.97675
+  expect tally([(1, 13.22)], 22.5).sugar == 2.974  // from 2.9745
+  expect tally([(1, 13.26)], 22.5).sugar == 2.984  // from 2.9835
+  expect tally([(100, 13.23)], 22.5).sugar == 297.7
+}
+
 test "the grower with the sweeter days gains what the other loses" {
   // The average is 13%, so the first is 3 points short on 20 tonnes.
   expect gains([tally([(1, 10)]), tally([(3, 14)]), Tally {}]) == [-0.6, 0.6, 0]
