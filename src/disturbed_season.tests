@@ -1,0 +1,178 @@
+// Runs disturbed seasons through both the library and the model. They have to agree each day on who
+// is allotted what, whose loads are lost, and why each load is owed.
+import arrays
+import random
+import ./model { Farm, Plan, Why, count_by_reason }
+import ./notices { GroupLoads, GrowerLoads, MillLoads, NoticeError }
+import ./samples { group, mill }
+import ./season { Season }
+import ./setbacks { Breakdown, Cause, Rain, Setback, Shortfall, Stoppage }
+
+const groups: List<Text> = ["North", "South", "West"]
+const usual_mill = 10
+const usual_group = 6
+
+type Grower = Int where 0 <= it <= 4
+type Group = Int where 0 <= it <= 2
+type Few = Int where 0 <= it <= 12
+type Crop = Int where 0 <= it <= 40
+
+// What a new estimate leaves to deliver. One that's below zero has to be refused.
+type Left = Int where -2 <= it <= 40
+
+type Event =
+  | cut(Grower, Few)
+  | estimate(Grower, Left)
+  | mill_capacity(Few)
+  | group_capacity(Group, Few)
+  | stoppage(Few)
+  | rain(Group?, Few)
+  | breakdown(Group, Few)
+  | missed(Grower, Few, Cause)
+
+type Days = List<List<Event>> where it.size <= 31
+
+table owed_as(cause: Cause) -> Why {
+  :mill_stoppage      => :stoppage
+  :rain or :breakdown => :field
+  :choice             => :choice
+}
+
+// Gives the morning's news to both, and returns the model's plan for the day.
+fn open_day(edit season: Season, edit farms: List<Farm>, events: [Event]) -> Plan {
+  var mill_limit = usual_mill, group_limits = Map.of(groups, name => (name, usual_group))
+  for event in events {
+    match event {
+      :cut(who, loads) => {
+        edit farm = farms[who]
+        notice = GrowerLoads { grower: farm.name, loads }
+        if loads > farm.queue.size {
+          expect season.note(:cut(notice)) fails NoticeError.too_much_cut(_, _)
+        } else {
+          season.note(:cut(notice))
+          farm.cut = loads
+        }
+      }
+      :estimate(who, left) => {
+        edit farm = farms[who]
+        loads = max(farm.delivered + left, 0)
+        notice = GrowerLoads { grower: farm.name, loads }
+        if loads < farm.delivered + farm.cut {
+          expect season.note(:estimate(notice)) fails NoticeError.estimate_too_low(_, _)
+        } else {
+          season.note(:estimate(notice))
+          farm.resize(loads - farm.delivered)
+        }
+      }
+      :mill_capacity(loads) => {
+        season.note(:mill_capacity(MillLoads { loads }))
+        mill_limit = loads
+      }
+      :group_capacity(at, loads) => {
+        season.note(:group_capacity(GroupLoads { group: groups[at], loads }))
+        group_limits[groups[at]] = loads
+      }
+      :stoppage(_) | :rain(_, _) | :breakdown(_, _) | :missed(_, _, _) => {}
+    }
+  }
+
+  Plan.new(farms, mill_limit, group_limits)
+}
+
+// Loses loads from the plan, and returns the setbacks that tell the library the same.
+fn disturb(edit plan: Plan, farms: [Farm], events: [Event]) -> List<Setback> {
+  var setbacks = List<Setback>(), group_limits = List<(Text, Int)>(), mill_limits = List<Int>()
+  for event in events {
+    match event {
+      :missed(who, most, cause) => {
+        loads = min(most, plan.coming(who))
+        setbacks.push(:missed(Shortfall { grower: farms[who].name, loads, cause }))
+        plan.let_through(plan.coming(who) - loads, owed_as(cause), load => load.who == who)
+      }
+      :rain(none, capacity) => {
+        setbacks.push(:rain(Rain { capacity }))
+        for name in groups { group_limits.push((name, capacity)) }
+      }
+      :rain(some(at), capacity) => {
+        setbacks.push(:rain(Rain { group: groups[at], capacity }))
+        group_limits.push((groups[at], capacity))
+      }
+      :breakdown(at, capacity) => {
+        setbacks.push(:breakdown(Breakdown { group: groups[at], capacity }))
+        group_limits.push((groups[at], capacity))
+      }
+      :stoppage(capacity) => {
+        setbacks.push(:mill_stoppage(Stoppage { capacity }))
+        mill_limits.push(capacity)
+      }
+      :cut(_, _) | :estimate(_, _) | :mill_capacity(_) | :group_capacity(_, _) => {}
+    }
+  }
+
+  for (name, limit) in group_limits { plan.let_through(limit, :field, load => load.group == name) }
+  for limit in mill_limits { plan.let_through(limit, :stoppage, _ => true) }
+  setbacks
+}
+
+fn compare_with_model(crops: [Crop; 5], days: Days) {
+  figures = mill(31, usual_mill, [
+    group("North", usual_group, [("Ann", crops[0]), ("Bob", crops[1])]),
+    group("South", usual_group, [("Cho", crops[2]), ("Dee", crops[3])]),
+    group("West", usual_group, [("Eve", crops[4])]),
+  ])
+
+  var season = Season.new(figures)
+  var farms = figures.groups.flat_map(each_group => each_group.growers.map(grower => Farm {
+    name: grower.name,
+    group: each_group.name,
+    queue: List.filled(grower.estimate, Why.ordinary),
+  }))
+
+  for number, events in days {
+    var plan = open_day(edit season, edit farms, events)
+    setbacks = disturb(edit plan, farms, events)
+    expected = List.filled_by(farms.size, who => plan.delivery(who, farms[who]))
+    expect season.allotments() == expected.map(delivery => delivery.allotment)
+    expect season.close_day(setbacks).deliveries
+      == expected.filter(delivery => delivery.allotment.loads > 0)
+
+    // A load of 20 tonnes holds 2,000 kg on the first day, and 3,000 kg on the sixth.
+    plan.carry_out(
+      edit farms,
+      if number <= 5 { 2_000 + 200 * number } else { 3_500 - 100 * number },
+    )
+    for who, outcome in season.outcomes() {
+      farm = farms[who]
+      account = season.members[who].account
+      expect (account.owed, account.cut) == (count_by_reason(farm.queue), farm.cut)
+      expect (outcome.delivered, outcome.left) == (farm.delivered, farm.queue.size)
+      expect outcome.sugar.units == farm.sugar_kilograms
+    }
+  }
+}
+
+test "any season agrees with the model" (crops: [Crop; 5], days: Days) {
+  compare_with_model(crops, days)
+}
+
+fn draw_event(edit rng: random.Rng) -> Event {
+  (who, at, loads) = (rng.below(5), rng.below(3), rng.below(8))
+  match rng.below(12) {
+    0 => :cut(who, loads)
+    1 => :estimate(who, if rng.below(2) == 0 { loads - 2 } else { rng.below(41) })
+    2 => :mill_capacity(rng.below(13))
+    3 => :group_capacity(at, loads)
+    4..=5 => :stoppage(loads)
+    6 => :rain(if rng.below(2) == 0 { none } else { at }, loads)
+    7 => :breakdown(at, loads)
+    else => :missed(who, loads, Cause.all[rng.below(4)])
+  }
+}
+
+// Generated values lean toward short seasons and empty fields, where few growers are owed at once.
+test "a full season with trouble on most days agrees with the model" (seed: u32) {
+  var rng = random.new(seed)
+  crops = arrays.map([0; 5], _ => Crop(10 + rng.below(31)))
+  days = List.filled_by(31, _ => List.filled_by(rng.below(6), _ => draw_event(edit rng)))
+  compare_with_model(crops, days)
+}

@@ -1,0 +1,112 @@
+// A slow, plain model of a season, which follows every load by itself. It's written from README.md
+// and NOTES.md, and has to stay clear of the library's logic, or one slip would change both.
+import ./accounts { Missed }
+import ./season { Allotment, Delivery }
+
+// Why a load is still to come. The lowest rank goes first.
+pub table Why | rank: Int {
+  stoppage    | 1
+  field       | 2
+  ordinary    | 3
+  choice      | 4
+}
+
+// `queue` has an item for each load that's left, and the first `cut` of them are cut.
+pub data Farm {
+  name: Text,
+  group: Text,
+  queue: List<Why>,
+  cut: Int = 0,
+  delivered: Int = 0,
+  sugar_kilograms: Int = 0,
+}
+
+pub fn Farm.resize(edit self, left: Int) {
+  while @queue.size < left { @queue.push(:ordinary) }
+  for why in [Why.ordinary, :choice, :field, :stoppage] {
+    while @queue.size > left and @queue.find(why) is some(at) { _ = @queue.remove(at) }
+  }
+
+  @queue.sort_by(why => why.rank)
+}
+
+pub fn count_by_reason(reasons: [Why]) -> Missed {
+  Missed {
+    stoppage: reasons.count(why => why == :stoppage),
+    field: reasons.count(why => why == :field),
+    choice: reasons.count(why => why == :choice),
+  }
+}
+
+pub data Load { who: Int, group: Text, why: Why, is_cut: Bool, progress: F64, lost_to: Why? = none }
+
+// A day's loads, in the order that they were allotted.
+pub data Plan { loads: List<Load> }
+
+// Sorts every load of every farm, and takes each one that fits.
+pub fn Plan.new(farms: [Farm], mill: Int, groups: Map<Text, Int>) -> Plan {
+  var all = List<Load>()
+  for who, farm in farms {
+    skipped = farm.queue.count(why => why == :choice)
+    for ahead, why in farm.queue {
+      done = farm.delivered + ahead + if why == :choice { 0 } else { skipped }
+      progress = (F64(done) + 0.5) / F64(farm.delivered + farm.queue.size)
+      all.push(Load { who, group: farm.group, why, is_cut: ahead < farm.cut, progress })
+    }
+  }
+
+  all.sort_by(load => (not load.is_cut, load.why.rank, load.progress, load.who))
+  var loads = List<Load>()
+  for load in all {
+    limit = groups.get(load.group) else panic("every group has a capacity")
+    if loads.size < mill and loads.count(other => other.group == load.group) < limit {
+      loads.push(load)
+    }
+  }
+
+  Plan { loads }
+}
+
+pub fn Plan.coming(self, who: Int) -> Int {
+  @loads.count(load => load.who == who and load.lost_to is none)
+}
+
+// Lets through the first `room` of the loads that are affected and still coming, and loses the
+// rest.
+pub fn Plan.let_through(edit self, room: Int, why: Why, is_affected: fn(Load) -> Bool) {
+  var passed = 0
+  for edit load in @loads {
+    if load.lost_to is not none or not is_affected(load) { continue }
+    if passed < room { passed += 1 } else { load.lost_to = why }
+  }
+}
+
+pub fn Plan.delivery(self, who: Int, farm: Farm) -> Delivery {
+  mine = @loads.filter(load => load.who == who)
+  Delivery {
+    allotment: Allotment {
+      grower: farm.name,
+      group: farm.group,
+      loads: mine.size,
+      cut: mine.count(load => load.is_cut),
+      catch_up: count_by_reason(mine.map(load => load.why)),
+    },
+    missed: count_by_reason(mine.filter_map(load => load.lost_to)),
+  }
+}
+
+pub fn Plan.carry_out(self, edit farms: List<Farm>, kilograms_per_load: Int) {
+  for load in @loads {
+    edit farm = farms[load.who]
+    _ = farm.queue.remove(0)
+    if load.lost_to is some(why) {
+      farm.queue.push(why)
+    } else {
+      farm.delivered += 1
+      farm.sugar_kilograms += kilograms_per_load
+      if farm.cut > 0 { farm.cut -= 1 }
+    }
+  }
+
+  for edit farm in farms { farm.queue.sort_by(why => why.rank) }
+}
