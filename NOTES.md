@@ -16,7 +16,9 @@
 ## Rules that must always hold
 1. Neither the mill nor a harvesting group is allotted more truckloads in a day than it can handle.
 2. My cut cane never waits while standing cane takes a place that it could have had.
-3. What I lost to a mill stoppage is restored before what anyone missed by choice.
+3. What I lost to a mill stoppage is restored before what anyone missed by choice, unless their cane
+   is cut and mine is standing. With the same exception, the whole order is a stoppage, rain or a
+   breakdown, ordinary loads, and then choice.
 4. Among loads of equal priority, the next goes to whoever is least far through their crop.
 5. The mill doesn't stand idle while I have cane and my group has room.
 6. No load of mine is forgotten or counted twice, and I'm never allotted more than I have left.

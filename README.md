@@ -91,10 +91,12 @@ Proved of a day's allotments, for any growers' accounts and any capacities:
 - They never exceed the mill's capacity, a group's, or what a grower has left.
 - The mill has room to spare only if every grower is out of cane or in a full group.
 - Cut cane never waits while standing cane takes a place that it could have had.
-- A load owed from a stoppage never waits while a load missed by choice takes a place that it could
-  have had, unless that one is cut and the waiting one isn't.
-- Among ordinary loads of standing cane, nobody takes a place from a grower who is less far through
-  their crop. That's measured at the middle of the load, and counts loads missed by choice as done.
+- No load waits while one that's lower in the list at the top of this page takes a place that it
+  could have had, unless that one is cut and the waiting one isn't. So a stoppage is restored before
+  a choice.
+- Among loads that are equal in that list, and both cut or both standing, nobody takes a place from
+  a grower who is less far through their crop, or who is level and listed earlier. That's measured
+  at the middle of the load, and counts loads missed by choice as done until they come up again.
 
 Also proved:
 - When a day is entered in a grower's account, every allotted load ends up delivered or owed, and

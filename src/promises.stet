@@ -37,9 +37,23 @@ pub proof fn stoppage_goes_before_choice(
   }
 }
 
-// Nobody takes my place with an ordinary load of standing cane that puts them further through their
-// crop than my next would put me. Each is measured at the middle of the load, and counts what was
-// missed by choice.
+// The whole order of reasons. Nobody takes my place with a less urgent load than my next, unless
+// theirs is cut and mine is standing.
+pub proof fn urgent_loads_go_first(requests: [Request], capacity: Capacity, me: Size, other: Size) {
+  require every request in requests { request.group < capacity.groups.size }
+  require me < requests.size, other < requests.size
+
+  spec allotted = allot(requests, capacity)
+  spec mine = requests[me].account
+  spec theirs = requests[other].account
+  claim if is_passed_over(requests, capacity, allotted, me, other) {
+    rank(theirs, allotted[other] - 1) <= rank(mine, allotted[me])
+      or (allotted[other] <= theirs.cut and allotted[me] >= mine.cut)
+  }
+}
+
+// Nobody takes my place with a load of the same kind that puts them further through their crop than
+// my next would put me. If it would put us level, they're listed before me.
 pub proof fn growers_advance_together(
   requests: [Request],
   capacity: Capacity,
@@ -52,18 +66,31 @@ pub proof fn growers_advance_together(
   spec allotted = allot(requests, capacity)
   spec mine = requests[me].account
   spec theirs = requests[other].account
-  spec my_next = 2 * (mine.delivered + mine.owed.choice + allotted[me]) + 1
-  spec their_last = 2 * (theirs.delivered + theirs.owed.choice + allotted[other]) - 1
+  spec my_next = half_loads_done(mine, allotted[me])
+  spec their_last = half_loads_done(theirs, allotted[other] - 1)
   claim if is_passed_over(requests, capacity, allotted, me, other)
-      and is_ordinary_and_standing(mine, allotted[me])
-      and is_ordinary_and_standing(theirs, allotted[other] - 1) {
-    their_last * mine.estimate <= my_next * theirs.estimate
+      and rank(mine, allotted[me]) == rank(theirs, allotted[other] - 1)
+      and (allotted[me] < mine.cut) == (allotted[other] <= theirs.cut) {
+    their_last * mine.estimate < my_next * theirs.estimate
+      or (their_last * mine.estimate == my_next * theirs.estimate and other < me)
   } by {
     turns.rounding_keeps_order(their_last, theirs.estimate, my_next, mine.estimate)
+    turns.rounding_keeps_ties(their_last, theirs.estimate, my_next, mine.estimate)
   }
 }
 
-spec fn is_ordinary_and_standing(account: Account, ahead: Int) -> Bool {
+// How urgent the load is that has `ahead` others before it in the grower's queue, as README.md
+// numbers them: 1 for a stoppage, 2 for rain or a breakdown, 3 if it's ordinary and 4 for a choice.
+spec fn rank(account: Account, ahead: Int) -> Int {
   owed = account.owed
-  max(account.cut, owed.stoppage + owed.field) <= ahead < account.left() - owed.choice
+  if ahead < owed.stoppage { return 1 }
+  if ahead < owed.stoppage + owed.field { return 2 }
+  if account.delivered + ahead + owed.choice < account.estimate { 3 } else { 4 }
+}
+
+// How much of the crop is done at the middle of that load. What was missed by choice counts as
+// done, until it comes up again.
+spec fn half_loads_done(account: Account, ahead: Int) -> Int {
+  skipped = if rank(account, ahead) == 4 { 0 } else { account.owed.choice }
+  2 * (account.delivered + skipped + ahead) + 1
 }
