@@ -101,12 +101,15 @@ Proved of a day's allotments, for any growers' accounts and any capacities:
 Also proved:
 - When a day is entered in a grower's account, every allotted load ends up delivered or owed, and
   nobody is owed more cane than they have.
+- A smaller estimate drops ordinary loads first, then those missed by choice, to rain or a
+  breakdown, and to a stoppage.
+- A load's sugar is its weight times the day's sweetness, to the nearest kilogram.
 - A notice or a setback that's refused leaves the season as it was.
 - Gains and losses add up to exactly zero. Given each grower's loads and sugar, each gain is within
   a kilogram of the exact figure.
 
 Only tested: that the right capacities, groups and accounts are fed in each day; whose loads a
-setback costs; the sweetness curve and the sugar in a load; the diary; and the command and its
+setback costs; the sweetness curve; the diary; and the command and its
 reports. The tests include a plain model of a day's sharing, generated seasons, and a season of 5,000
 growers, which takes about a second. That nobody misses more than they were allotted is checked at
 run time.

@@ -43,10 +43,20 @@ pub fn Account.priority(self, ahead: Loads) -> Priority {
 pub fn Account.catch_up(self, loads: Loads) -> Missed {
   require loads <= @left()
 
+  claim result.stoppage == @count_first(loads, :stoppage)
+  claim result.field == @count_first(loads, :field)
+  claim result.choice == @count_first(loads, :choice)
+
   stoppage = min(loads, @owed.stoppage)
   field = min(loads - stoppage, @owed.field)
   choice = max(loads - (@left() - @owed.choice), 0)
   Missed { stoppage, field, choice }
+}
+
+// How many of the first `loads` in the queue have that priority.
+spec fn Account.count_first(self, loads: Loads, priority: Priority) -> Int {
+  if loads == 0 { return 0 }
+  @count_first(loads - 1, priority) + if @priority(loads - 1) == priority { 1 } else { 0 }
 }
 
 // Records how much cane lies cut now, in place of any earlier count.
@@ -66,6 +76,7 @@ pub fn Account.set_estimate(edit self, estimate: Loads) {
   // A debt is only written off when there's no cane left to deliver for it.
   claim @owed.total() == min(old @owed.total(), @left())
   claim @owed.stoppage == min(old @owed.stoppage, @left())
+  claim @owed.stoppage + @owed.field == min(old @owed.stoppage + old @owed.field, @left())
 
   left = estimate - @delivered
   stoppage = min(@owed.stoppage, left)

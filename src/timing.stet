@@ -11,12 +11,23 @@ pub type LoadWeight = Tonnes where 0 < it <= 1_000
 pub data Tally { loads: Loads = 0, sweetness: Sweetness = 0, sugar: Tonnes = 0 }
 
 pub fn Tally.add(edit self, loads: Loads, weight: LoadWeight, percent: Percent) {
+  claim @loads == old @loads + loads
+  claim @sweetness.units == old @sweetness.units + loads * percent.units
+  claim @sugar.units == old @sugar.units + loads * kilograms_of_sugar(weight, percent)
+
   // Rounding each load, and not each delivery, makes loads of one sweetness worth exactly the same.
   per_load = Tonnes(weight).mul_div(percent.units, Sweetness(100).units, :half_even)
     else panic("sugar weighs less than its cane")
   @loads += loads
   @sweetness += percent * loads
   @sugar += per_load * loads
+}
+
+// The sugar in one load, to the nearest kilogram. A tie goes to the even one.
+pub spec fn kilograms_of_sugar(weight: LoadWeight, percent: Percent) -> Int {
+  exact = weight.units * percent.units  // in ten-thousandths of a kilogram
+  (whole, rest) = (exact / 10_000, exact % 10_000)
+  if rest > 5_000 or (rest == 5_000 and whole % 2 == 1) { whole + 1 } else { whole }
 }
 
 pub fn Tally.average_sweetness(self) -> Sweetness? {
