@@ -18,8 +18,17 @@ pub NameError is Shown {
 pub type Names { kind: Kind, positions: Map<Text, Size> }
 
 pub fn Names.new(kind: Kind, names: [Text]) -> Names {
+  // Each name finds its own position, so no two are the same.
+  claim if succeeds {
+    every position, name in names { result.find(name) == position }
+  }
+
   var positions = Map<Text, Size>()
   for position, name in names {
+    invariant every earlier in 0..position {
+      positions.get(unicode.name_key(names[earlier])) == earlier
+    }
+
     key = unicode.name_key(name)
     if key.is_empty() { fail NameError.blank(kind) }
     if positions.has(key) { fail NameError.repeated(kind, name) }
@@ -29,8 +38,10 @@ pub fn Names.new(kind: Kind, names: [Text]) -> Names {
   Names { kind, positions }
 }
 
+pub fn Names.find(self, name: Str) -> Size? { @positions.get(unicode.name_key(name)) }
+
 pub fn Names.position(self, name: Str) -> Size {
-  @positions.get(unicode.name_key(name)) else fail NameError.unknown(@kind, name)
+  @find(name) else fail NameError.unknown(@kind, name)
 }
 
 test "a name is found however it's typed" {

@@ -2,7 +2,7 @@
 import json { Json }
 import ./accounts { Loads, Missed }
 import ./names { Names }
-import ./sharing { Capacity, Request }
+import ./sharing { Capacity, Request, group_total }
 
 pub type Setback = mill_stoppage(Stoppage) | rain(Rain) | breakdown(Breakdown) | missed(Shortfall)
 
@@ -40,9 +40,36 @@ pub fn missed_loads(
   growers: Names,
   groups: Names,
 ) -> List<Missed> {
+  claim if succeeds {
+    result.size == allotted.size
+      and every at, request in allotted { result[at].total() <= request.ready }
+  }
+
+  // What arrives fits the capacity that the setbacks left.
+  claim if succeeds {
+    arrivals(allotted, result).sum() <= mill_left(planned.mill, setbacks)
+  }
+
+  claim if succeeds {
+    every group, limit in planned.groups {
+      group_total(allotted, arrivals(allotted, result), group)
+        <= group_left(limit, setbacks, groups, group)
+    }
+  }
+
   var missed = List.filled(allotted.size, Missed {})
   var coming = copy allotted, actual = planned
-  for setback in setbacks {
+  for done, setback in setbacks {
+    invariant every at, request in allotted {
+      coming[at].group == request.group and coming[at].ready + missed[at].total() == request.ready
+    }
+
+    invariant actual.mill == mill_left(planned.mill, setbacks[..done])
+    invariant actual.groups.size == planned.groups.size
+    invariant every group, limit in planned.groups {
+      actual.groups[group] == group_left(limit, setbacks[..done], groups, group)
+    }
+
     match setback {
       :mill_stoppage(stoppage) => actual.mill = min(actual.mill, stoppage.capacity)
       :rain(Rain { group: none, capacity }) => for edit limit in actual.groups {
@@ -68,14 +95,77 @@ pub fn missed_loads(
     }
   }
 
-  for at, hauled in sharing.allot(coming, Capacity { mill: planned.mill, groups: actual.groups }) {
-    missed[at].field += coming[at].ready - hauled
-    coming[at].ready = hauled
+  (hauled, crushed) = haul_and_crush(coming, planned.mill, actual)
+  all_missed = List.filled_by(allotted.size, at => Missed {
+    stoppage: missed[at].stoppage + hauled[at] - crushed[at],
+    field: missed[at].field + coming[at].ready - hauled[at],
+    choice: missed[at].choice,
+  })
+
+  prove arrivals(allotted, all_missed) == crushed
+  proof sharing.fewer_loads(coming, allotted, crushed, crushed)
+  all_missed
+}
+
+// Returns the loads of each grower that their group can still send, and then those of them that the
+// mill can still crush.
+fn haul_and_crush(
+  coming: [Request],
+  planned_mill: Loads,
+  actual: Capacity,
+) -> (List<Loads>, List<Loads>) {
+  spec sent = result.0
+  spec taken = result.1
+  claim sent.size == coming.size and taken.size == coming.size
+  claim every at, request in coming { taken[at] <= sent[at] <= request.ready }
+  claim taken.sum() <= actual.mill
+  claim every group, limit in actual.groups { group_total(coming, taken, group) <= limit }
+
+  hauled = sharing.allot(coming, Capacity { mill: planned_mill, groups: actual.groups })
+  at_mill = List.filled_by(coming.size, at => Request { ..coming[at], ready: hauled[at] })
+  crushed = sharing.allot(at_mill, actual)
+  proof sharing.fewer_loads(at_mill, coming, crushed, crushed)
+  (hauled, crushed)
+}
+
+// The loads that each grower delivered.
+pub spec fn arrivals(allotted: [Request], missed: [Missed]) -> [Int] {
+  range_list(0, min(allotted.size, missed.size)).map(at => allotted[at].ready - missed[at].total())
+}
+
+// The capacity that the day's stoppages leave the mill.
+pub spec fn mill_left(planned: Int, setbacks: [Setback]) -> Int {
+  claim result <= planned
+  claim every setback in setbacks {
+    if setback is :mill_stoppage(stoppage) { result <= stoppage.capacity }
   }
 
-  for at, crushed in sharing.allot(coming, actual) {
-    missed[at].stoppage += coming[at].ready - crushed
+  last = setbacks.last() else return planned
+  before = mill_left(planned, setbacks[..setbacks.size - 1])
+  if last is :mill_stoppage(stoppage) { min(before, stoppage.capacity) } else { before }
+}
+
+// The capacity that the day's rain and breakdowns leave one group.
+pub spec fn group_left(planned: Int, setbacks: [Setback], groups: Names, group: Int) -> Int {
+  claim result <= planned
+  claim every setback in setbacks {
+    if limit_on(setback, groups, group) is some(limit) { result <= limit }
   }
 
-  missed
+  last = setbacks.last() else return planned
+  before = group_left(planned, setbacks[..setbacks.size - 1], groups, group)
+  if limit_on(last, groups, group) is some(limit) { min(before, limit) } else { before }
+}
+
+spec fn limit_on(setback: Setback, groups: Names, group: Int) -> Loads? {
+  match setback {
+    :rain(Rain { group: none, capacity }) => capacity
+    :rain(Rain { group: some(name), capacity })
+      | :breakdown(Breakdown { group: name, capacity }) => if groups.find(name) == group {
+        capacity
+      } else {
+        none
+      }
+    :mill_stoppage(_) | :missed(_) => none
+  }
 }

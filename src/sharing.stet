@@ -117,11 +117,11 @@ pub spec fn is_full(
 }
 
 // All that's allotted to the members of one group.
-pub spec fn group_total(requests: [Request], allotted: [Loads], group: Int) -> Int {
+pub spec fn group_total(requests: [Request], allotted: [Int], group: Int) -> Int {
   range_list(0, requests.size).sum(grower => in_group(requests, allotted, group, grower))
 }
 
-spec fn in_group(requests: [Request], allotted: [Loads], group: Int, grower: Int) -> Int {
+spec fn in_group(requests: [Request], allotted: [Int], group: Int, grower: Int) -> Int {
   is_listed = 0 <= grower < min(requests.size, allotted.size)
   if is_listed and requests[grower].group == group { allotted[grower] } else { 0 }
 }
@@ -144,6 +144,14 @@ proof fn one_more_load(requests: [Request], before: [Loads], after: [Loads], gro
       at => in_group(requests, after, group, at),
     )
   }
+}
+
+// If nobody in a group has more loads than before, then nor has the group.
+pub proof fn fewer_loads(a: [Request], b: [Request], fewer: [Int], more: [Int]) {
+  require b.size == a.size, fewer.size == a.size, more.size == a.size
+  require every at in 0..a.size { a[at].group == b[at].group and fewer[at] <= more[at] }
+
+  claim every group: Int { group_total(b, fewer, group) <= group_total(a, more, group) }
 }
 
 // Whether this is the turn of a grower's first load that's ready and not yet allotted.
