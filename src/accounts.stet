@@ -71,18 +71,24 @@ pub fn Account.set_cut(edit self, loads: Loads) {
 pub fn Account.set_estimate(edit self, estimate: Loads) {
   require @delivered + @cut <= estimate
 
-  claim @estimate == estimate and @delivered == old @delivered and @cut == old @cut
-
-  // A debt is only written off when there's no cane left to deliver for it.
-  claim @owed.total() == min(old @owed.total(), @left())
-  claim @owed.stoppage == min(old @owed.stoppage, @left())
-  claim @owed.stoppage + @owed.field == min(old @owed.stoppage + old @owed.field, @left())
+  claim @is_resized(old self, estimate)
 
   left = estimate - @delivered
   stoppage = min(@owed.stoppage, left)
   field = min(@owed.field, left - stoppage)
   @owed = Missed { stoppage, field, choice: min(@owed.choice, left - stoppage - field) }
   @estimate = estimate
+}
+
+// A debt is only written off when there's no cane left to deliver for it, and the least urgent goes
+// first.
+pub spec fn Account.is_resized(self, before: Account, estimate: Loads) -> Bool {
+  @estimate == estimate
+    and @delivered == before.delivered
+    and @cut == before.cut
+    and @owed.stoppage == min(before.owed.stoppage, @left())
+    and @owed.stoppage + @owed.field == min(before.owed.stoppage + before.owed.field, @left())
+    and @owed.total() == min(before.owed.total(), @left())
 }
 
 // Records what became of a day's allotment. Its loads leave the front of the queue, and those that

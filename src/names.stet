@@ -20,13 +20,16 @@ pub type Names { kind: Kind, positions: Map<Text, Size> }
 pub fn Names.new(kind: Kind, names: [Text]) -> Names {
   // Each name finds its own position, so no two are the same.
   claim if succeeds {
-    every position, name in names { result.find(name) == position }
+    every position, name in names {
+      result.find(name) returns _ and result.find(name) == position
+    }
   }
 
   var positions = Map<Text, Size>()
   for position, name in names {
     invariant every earlier in 0..position {
-      positions.get(unicode.name_key(names[earlier])) == earlier
+      unicode.name_key(names[earlier]) returns _
+        and positions.get(unicode.name_key(names[earlier])) == earlier
     }
 
     key = unicode.name_key(name)

@@ -47,11 +47,39 @@ pub type Season {
   grower_names: Names,
   group_names: Names,
 }
+  // The loads that a gain is worked out from are those that the grower delivered.
+  claim every member in @members { member.tally.loads == member.account.delivered }
+
+  // A name in a notice, a setback or a report stands for just one grower or group.
+  claim every at, member in @members { @grower_names.find(member.name) == at }
+  claim every at, group in @groups { @group_names.find(group.name) == at }
+  claim @group_capacities.size == @groups.size
+  claim every member in @members { member.group < @groups.size }
 
 pub fn Season.new(mill: Mill) -> Season {
+  // Every grower starts in their own group, with their whole crop still to deliver.
+  claim if succeeds {
+    result.members.size == mill.groups.sum(group => group.growers.size)
+      and every member in result.members { member.is_new_in(mill.groups) }
+  }
+
+  claim if succeeds {
+    result.days_closed == 0
+      and result.groups == mill.groups
+      and result.has_usual_capacities()
+      and result.tonnes_per_load == mill.tonnes_per_load
+  }
+
   var members = List<Member>()
   for position, group in mill.groups {
-    for grower in group.growers {
+    invariant members.size == mill.groups[..position].sum(earlier => earlier.growers.size)
+    invariant every member in members { member.is_new_in(mill.groups) }
+
+    for listed, grower in group.growers {
+      invariant members.size
+        == mill.groups[..position].sum(earlier => earlier.growers.size) + listed
+      invariant every member in members { member.is_new_in(mill.groups) }
+
       members.push(Member {
         name: grower.name,
         group: position,
@@ -73,6 +101,18 @@ pub fn Season.new(mill: Mill) -> Season {
 
 fn usual_capacities(groups: [Group]) -> List<Loads> { groups.map(group => group.capacity) }
 
+spec fn Member.is_new_in(self, groups: [Group]) -> Bool {
+  @group < groups.size
+    and groups[@group].growers.has(Grower { name: @name, estimate: @account.estimate })
+    and (@account.delivered, @account.cut, @account.owed) == (0, 0, Missed {})
+    and @tally == Tally {}
+}
+
+spec fn Season.has_usual_capacities(self) -> Bool {
+  @group_capacities.size == @groups.size
+    and every at, group in @groups { @group_capacities[at] == group.capacity }
+}
+
 // The first day that hasn't been closed, or none once the season is over.
 pub fn Season.today(self) -> CrushingDay? { @days.get(@days_closed) }
 
@@ -83,7 +123,36 @@ pub fn Season.is_open_on(self, date: Date) -> Bool {
 
 // Takes in news that bears on today's allotments.
 pub fn Season.note(edit self, notice: Notice) {
-  claim if fails { identical(self, old self) }
+  spec before = old self
+  claim fails == (before.today() is none or not before.agrees_with(notice))
+  claim if fails { identical(self, before) }
+
+  // A notice does what it says, and no more. None changes what's been delivered.
+  claim if succeeds {
+    match notice {
+      :cut(news) | :estimate(news) => identical(self, Season { ..before, members: @members })
+        and @members.size == before.members.size
+        and every at, member in @members {
+          if before.grower_names.find(news.grower) == at {
+            member == Member { ..before.members[at], account: member.account }
+              and is_noted(before.members[at].account, member.account, notice)
+          } else {
+            member == before.members[at]
+          }
+        }
+      :mill_capacity(news) => identical(self, Season { ..before, days: @days })
+        and @days == before.days.with_item_at(@days_closed, CrushingDay {
+          ..before.days[@days_closed],
+          capacity: news.loads,
+        })
+      :group_capacity(news) => identical(self, Season {
+        ..before,
+        group_capacities: @group_capacities,
+      })
+        and before.group_names.find(news.group) is some(at)
+        and @group_capacities == before.group_capacities.with_item_at(at, news.loads)
+    }
+  }
 
   if @today() is none { fail SeasonIsOver {} }
   match notice {
@@ -100,6 +169,33 @@ pub fn Season.note(edit self, notice: Notice) {
     }
     :mill_capacity(mill) => @days[@days_closed].capacity = mill.loads
     :group_capacity(group) => @group_capacities[@group_names.position(group.group)] = group.loads
+  }
+}
+
+// Whether the notice's name is known, and its figure fits the grower's account.
+spec fn Season.agrees_with(self, notice: Notice) -> Bool {
+  match notice {
+    :cut(news) => @account_of(news.grower) is some(account)
+      and account.delivered + news.loads <= account.estimate
+    :estimate(news) =>
+      @account_of(news.grower) is some(account) and account.delivered + account.cut <= news.loads
+    :mill_capacity(_) => true
+    :group_capacity(news) => @group_names.find(news.group) is not none
+  }
+}
+
+spec fn Season.account_of(self, grower: Text) -> Account? {
+  @members.get(try @grower_names.find(grower))?.account
+}
+
+spec fn is_noted(before: Account, after: Account, notice: Notice) -> Bool {
+  match notice {
+    :cut(news) => after.cut == news.loads
+      and after.estimate == before.estimate
+      and after.delivered == before.delivered
+      and after.owed == before.owed
+    :estimate(news) => after.is_resized(before, news.loads)
+    else => after == before
   }
 }
 

@@ -1,6 +1,6 @@
 // What can go wrong after a day's allotments are issued, and whose loads it costs.
 import json { Json }
-import ./accounts { Loads, Missed }
+import ./accounts { Loads, Missed, Priority }
 import ./names { Names }
 import ./sharing { Capacity, Request, group_total }
 
@@ -40,6 +40,9 @@ pub fn missed_loads(
   growers: Names,
   groups: Names,
 ) -> List<Missed> {
+  proved require allotted.sum(request => request.ready) <= planned.mill
+
+  claim succeeds == are_possible(setbacks, allotted, growers, groups)
   claim if succeeds {
     result.size == allotted.size
       and every at, request in allotted { result[at].total() <= request.ready }
@@ -57,6 +60,37 @@ pub fn missed_loads(
     }
   }
 
+  // Loads are owed under the cause that was reported, and none is put down to choice otherwise.
+  claim if succeeds {
+    every at, lost in result {
+      lost.choice == reported(setbacks, growers, at, :choice)
+        and lost.field >= reported(setbacks, growers, at, :field)
+        and lost.stoppage >= reported(setbacks, growers, at, :stoppage)
+    }
+  }
+
+  // Any more are only lost to a mill that crushed all that it still could.
+  claim if succeeds {
+    every at, lost in result {
+      if lost.stoppage > reported(setbacks, growers, at, :stoppage) {
+        arrivals(allotted, result).sum() == mill_left(planned.mill, setbacks)
+      }
+    }
+  }
+
+  // Or to a group that sent all that it still could. The mill never owes what couldn't be sent.
+  claim if succeeds {
+    every group, limit in planned.groups {
+      spec sent = group_total(allotted, departures(allotted, result, setbacks, growers), group)
+      spec room = group_left(limit, setbacks, groups, group)
+      sent <= room and every at, lost in result {
+        if allotted[at].group == group and lost.field > reported(setbacks, growers, at, :field) {
+          sent == room
+        }
+      }
+    }
+  }
+
   var missed = List.filled(allotted.size, Missed {})
   var coming = copy allotted, actual = planned
   for done, setback in setbacks {
@@ -64,6 +98,13 @@ pub fn missed_loads(
       coming[at].group == request.group and coming[at].ready + missed[at].total() == request.ready
     }
 
+    invariant every at, lost in missed {
+      lost.stoppage == reported(setbacks[..done], growers, at, :stoppage)
+        and lost.field == reported(setbacks[..done], growers, at, :field)
+        and lost.choice == reported(setbacks[..done], growers, at, :choice)
+    }
+
+    invariant every earlier in setbacks[..done] { has_known_names(earlier, growers, groups) }
     invariant actual.mill == mill_left(planned.mill, setbacks[..done])
     invariant actual.groups.size == planned.groups.size
     invariant every group, limit in planned.groups {
@@ -95,6 +136,7 @@ pub fn missed_loads(
     }
   }
 
+  prove coming.sum(request => request.ready) <= allotted.sum(request => request.ready)
   (hauled, crushed) = haul_and_crush(coming, planned.mill, actual)
   all_missed = List.filled_by(allotted.size, at => Missed {
     stoppage: missed[at].stoppage + hauled[at] - crushed[at],
@@ -103,7 +145,10 @@ pub fn missed_loads(
   })
 
   prove arrivals(allotted, all_missed) == crushed
+  prove departures(allotted, all_missed, setbacks, growers) == hauled
   proof sharing.fewer_loads(coming, allotted, crushed, crushed)
+  proof sharing.fewer_loads(coming, allotted, hauled, hauled)
+  proof sharing.fewer_loads(allotted, coming, hauled, hauled)
   all_missed
 }
 
@@ -114,23 +159,108 @@ fn haul_and_crush(
   planned_mill: Loads,
   actual: Capacity,
 ) -> (List<Loads>, List<Loads>) {
+  proved require coming.sum(request => request.ready) <= planned_mill
+
   spec sent = result.0
   spec taken = result.1
   claim sent.size == coming.size and taken.size == coming.size
   claim every at, request in coming { taken[at] <= sent[at] <= request.ready }
   claim taken.sum() <= actual.mill
   claim every group, limit in actual.groups { group_total(coming, taken, group) <= limit }
+  claim every group, limit in actual.groups { group_total(coming, sent, group) <= limit }
+  claim every at, request in coming {
+    sent[at] == request.ready or sharing.is_full(coming, actual, sent, request.group)
+  }
+
+  claim taken.sum() == actual.mill or every at in 0..coming.size { taken[at] == sent[at] }
 
   hauled = sharing.allot(coming, Capacity { mill: planned_mill, groups: actual.groups })
   at_mill = List.filled_by(coming.size, at => Request { ..coming[at], ready: hauled[at] })
   crushed = sharing.allot(at_mill, actual)
   proof sharing.fewer_loads(at_mill, coming, crushed, crushed)
+  proof sharing.fewer_loads(coming, at_mill, crushed, hauled)
+  spec ready = coming.map(request => request.ready)
+  prove every at, request in coming {
+    if hauled[at] < request.ready { hauled.sum() < ready.sum() }
+  } by {
+    sharing.one_fewer(coming, coming, hauled, ready, at)
+  }
+
+  prove ready.sum() == coming.sum(request => request.ready)
+  prove every at, request in coming {
+    if crushed[at] < hauled[at] {
+      group_total(at_mill, crushed, request.group) < group_total(coming, hauled, request.group)
+    }
+  } by {
+    sharing.one_fewer(coming, at_mill, crushed, hauled, at)
+  }
+
   (hauled, crushed)
 }
 
 // The loads that each grower delivered.
 pub spec fn arrivals(allotted: [Request], missed: [Missed]) -> [Int] {
   range_list(0, min(allotted.size, missed.size)).map(at => allotted[at].ready - missed[at].total())
+}
+
+// The loads that each grower's group sent for them: those delivered, and those that the mill's
+// capacity then turned away.
+pub spec fn departures(
+  allotted: [Request],
+  missed: [Missed],
+  setbacks: [Setback],
+  growers: Names,
+) -> [Int] {
+  range_list(0, min(allotted.size, missed.size)).map(
+    at => allotted[at].ready
+      - missed[at].field
+      - missed[at].choice
+      - reported(setbacks, growers, at, :stoppage)
+  )
+}
+
+// The loads that the setbacks say one grower missed, for causes that are owed with that priority.
+pub spec fn reported(setbacks: [Setback], growers: Names, grower: Int, priority: Priority) -> Int {
+  setbacks.sum(setback => reported_in(setback, growers, grower, priority))
+}
+
+spec fn reported_in(setback: Setback, growers: Names, grower: Int, priority: Priority) -> Int {
+  :missed(shortfall) = setback else return 0
+  is_theirs = growers.find(shortfall.grower) == grower
+  if is_theirs and owed_as(shortfall.cause) == priority { shortfall.loads } else { 0 }
+}
+
+spec fn owed_as(cause: Cause) -> Priority {
+  match cause {
+    :mill_stoppage => :stoppage
+    :rain | :breakdown => :field
+    :choice => :choice
+  }
+}
+
+// Whether every name is known, and nobody is said to have missed more than they were allotted.
+pub spec fn are_possible(
+  setbacks: [Setback],
+  allotted: [Request],
+  growers: Names,
+  groups: Names,
+) -> Bool {
+  (every setback in setbacks { has_known_names(setback, growers, groups) })
+    and every at, request in allotted {
+      reported(setbacks, growers, at, :stoppage)
+          + reported(setbacks, growers, at, :field)
+          + reported(setbacks, growers, at, :choice)
+        <= request.ready
+    }
+}
+
+spec fn has_known_names(setback: Setback, growers: Names, groups: Names) -> Bool {
+  match setback {
+    :mill_stoppage(_) | :rain(Rain { group: none, .. }) => true
+    :rain(Rain { group: some(group), .. }) | :breakdown(Breakdown { group, .. }) =>
+      groups.find(group) is not none
+    :missed(shortfall) => growers.find(shortfall.grower) is not none
+  }
 }
 
 // The capacity that the day's stoppages leave the mill.
@@ -160,12 +290,8 @@ pub spec fn group_left(planned: Int, setbacks: [Setback], groups: Names, group: 
 spec fn limit_on(setback: Setback, groups: Names, group: Int) -> Loads? {
   match setback {
     :rain(Rain { group: none, capacity }) => capacity
-    :rain(Rain { group: some(name), capacity })
-      | :breakdown(Breakdown { group: name, capacity }) => if groups.find(name) == group {
-        capacity
-      } else {
-        none
-      }
-    :mill_stoppage(_) | :missed(_) => none
+    :rain(Rain { group: some(name), capacity }) if groups.find(name) == group => capacity
+    :breakdown(Breakdown { group: name, capacity }) if groups.find(name) == group => capacity
+    else => none
   }
 }

@@ -154,6 +154,16 @@ pub proof fn fewer_loads(a: [Request], b: [Request], fewer: [Int], more: [Int]) 
   claim every group: Int { group_total(b, fewer, group) <= group_total(a, more, group) }
 }
 
+// If one of them also has fewer, then so has their group, and so has the mill.
+pub proof fn one_fewer(a: [Request], b: [Request], fewer: [Int], more: [Int], grower: Int) {
+  require b.size == a.size, fewer.size == a.size, more.size == a.size
+  require every at in 0..a.size { a[at].group == b[at].group and fewer[at] <= more[at] }
+  require 0 <= grower < a.size, fewer[grower] < more[grower]
+
+  claim fewer.sum() < more.sum()
+  claim group_total(b, fewer, a[grower].group) < group_total(a, more, a[grower].group)
+}
+
 // Whether this is the turn of a grower's first load that's ready and not yet allotted.
 spec fn is_next(requests: [Request], allotted: [Loads], waiting: Turn) -> Bool {
   grower = waiting.grower
