@@ -96,16 +96,7 @@ pub spec fn Account.is_resized(self, before: Account, estimate: Loads) -> Bool {
 pub fn Account.settle(edit self, allotted: Loads, missed: Missed) {
   require missed.total() <= allotted <= @left()
 
-  spec before = old self
-  claim @estimate == before.estimate
-  claim @delivered == before.delivered + allotted - missed.total()
-  claim @cut == max(before.cut - (@delivered - before.delivered), 0)
-
-  // Every missed load is owed, and a debt only goes away by being allotted.
-  claim @owed.stoppage == max(before.owed.stoppage - allotted, 0) + missed.stoppage
-  claim @owed.stoppage + @owed.field
-    == max(before.owed.stoppage + before.owed.field - allotted, 0) + missed.stoppage + missed.field
-  claim @owed.choice == min(before.owed.choice, before.left() - allotted) + missed.choice
+  claim @is_settled(old self, allotted, missed)
 
   restored = @catch_up(allotted)
   arrived = allotted - missed.total()
@@ -117,4 +108,17 @@ pub fn Account.settle(edit self, allotted: Loads, missed: Missed) {
 
   @delivered += arrived
   @cut = max(@cut - arrived, 0)
+}
+
+// Every allotted load is delivered or owed, and a debt only goes away by being allotted.
+pub spec fn Account.is_settled(self, before: Account, allotted: Loads, missed: Missed) -> Bool {
+  @estimate == before.estimate
+    and @delivered == before.delivered + allotted - missed.stoppage - missed.field - missed.choice
+    and @cut == max(before.cut - (@delivered - before.delivered), 0)
+    and @owed.stoppage == max(before.owed.stoppage - allotted, 0) + missed.stoppage
+    and @owed.stoppage + @owed.field
+      == max(before.owed.stoppage + before.owed.field - allotted, 0)
+        + missed.stoppage
+        + missed.field
+    and @owed.choice == min(before.owed.choice, before.left() - allotted) + missed.choice
 }

@@ -2,10 +2,10 @@
 import json { Json }
 import time { Date }
 import ./accounts { Account, Loads, Missed }
-import ./calendar { CrushingDay, Period, Reading, Sweetness }
+import ./calendar { CrushingDay, Percent, Period, Reading, Sweetness }
 import ./names { Names }
 import ./notices { GrowerLoads, Notice, NoticeError }
-import ./setbacks { Setback, missed_loads }
+import ./setbacks { Setback, are_possible, missed_loads }
 import ./sharing { Capacity, Request }
 import ./timing { LoadWeight, Tally, Tonnes }
 
@@ -245,27 +245,115 @@ pub fn Delivery.loads(self) -> Loads { @allotment.loads - @missed.total() }
 // Records that today's allotments were delivered, apart from what the setbacks cost, and moves on
 // to the next day.
 pub fn Season.close_day(edit self, setbacks: [Setback] = []) -> DayReport {
-  claim if fails { identical(self, old self) }
+  spec before = old self
+  claim succeeds == (before.today() is not none and before.deliveries(setbacks) succeeds)
+  claim if fails { identical(self, before) }
+
+  // The report lists everyone who was allotted anything. Each grower's account and tally move by
+  // just what it says, and so not at all if it leaves them out.
+  claim if succeeds {
+    spec due = before.deliveries(setbacks)
+    result.deliveries == due.filter(delivery => delivery.allotment.loads > 0)
+      and @members.size == before.members.size
+      and every at, member in @members {
+        member.has_recorded(before.members[at], due[at], @tonnes_per_load, result.day.sweetness)
+      }
+  }
+
+  // The next day opens with the groups' usual capacities, and nothing else changes.
+  claim if succeeds {
+    before.today() == result.day
+      and @days_closed == before.days_closed + 1
+      and @has_usual_capacities()
+      and identical(self, Season {
+        ..before,
+        days_closed: @days_closed,
+        members: @members,
+        group_capacities: @group_capacities,
+      })
+  }
 
   day = @today() else fail SeasonIsOver {}
-  allotments = @allotments()
-  var allotted = @requests()
-  for at, allotment in allotments { allotted[at].ready = allotment.loads }
-  missed = missed_loads(allotted, @capacity(), setbacks, @grower_names, @group_names)
+  var deliveries = @deliveries(setbacks)
+  for at, delivery in deliveries {
+    invariant @members.size == before.members.size
+    invariant every other, member in @members {
+      if other < at {
+        member.has_recorded(
+          before.members[other],
+          deliveries[other],
+          @tonnes_per_load,
+          day.sweetness,
+        )
+      } else {
+        member == before.members[other]
+      }
+    }
 
-  var deliveries = List<Delivery>()
-  for at, allotment in take allotments {
-    if allotment.loads == 0 { continue }
-    delivery = Delivery { allotment, missed: missed[at] }
+    if delivery.allotment.loads == 0 { continue }
     edit member = @members[at]
     member.account.settle(delivery.allotment.loads, delivery.missed)
     member.tally.add(delivery.loads(), @tonnes_per_load, day.sweetness)
-    deliveries.push(delivery)
   }
 
   @days_closed += 1
   @group_capacities = usual_capacities(@groups)
+  deliveries.retain(delivery => delivery.allotment.loads > 0)
   DayReport { day, deliveries }
+}
+
+// What the setbacks leave of today's allotments, for each member.
+fn Season.deliveries(self, setbacks: [Setback]) -> List<Delivery> {
+  claim succeeds
+    == (@today() is not none
+      and are_possible(setbacks, @limited_to(@allotments()), @grower_names, @group_names))
+  claim if succeeds {
+    result.size == @members.size and every at, delivery in result {
+      delivery.allotment == @allotments()[at]
+        and delivery.missed.total() <= delivery.allotment.loads
+        and delivery.missed
+          == missed_loads(
+            @limited_to(@allotments()),
+            @capacity(),
+            setbacks,
+            @grower_names,
+            @group_names,
+          )[at]
+    }
+  }
+
+  allotments = @allotments()
+  allotted = @limited_to(allotments)
+  missed = missed_loads(allotted, @capacity(), setbacks, @grower_names, @group_names)
+
+  var deliveries = List<Delivery>()
+  for at, allotment in take allotments {
+    deliveries.push(Delivery { allotment, missed: missed[at] })
+  }
+
+  deliveries
+}
+
+// Each member's request, for just the loads that they were allotted.
+fn Season.limited_to(self, allotments: [Allotment]) -> List<Request> {
+  List.filled_by(@members.size, at => Request {
+    group: @members[at].group,
+    account: @members[at].account,
+    ready: allotments[at].loads,
+  })
+}
+
+spec fn Member.has_recorded(
+  self,
+  before: Member,
+  delivery: Delivery,
+  weight: LoadWeight,
+  sweetness: Percent,
+) -> Bool {
+  loads = delivery.allotment.loads - delivery.missed.total()
+  (@name, @group) == (before.name, before.group)
+    and @account.is_settled(before.account, delivery.allotment.loads, delivery.missed)
+    and @tally.has_added(before.tally, loads, weight, sweetness)
 }
 
 // One grower's season so far. `sweetness` is their average, and `gain` is negative for a loss.

@@ -11,9 +11,7 @@ pub type LoadWeight = Tonnes where 0 < it <= 1_000
 pub data Tally { loads: Loads = 0, sweetness: Sweetness = 0, sugar: Tonnes = 0 }
 
 pub fn Tally.add(edit self, loads: Loads, weight: LoadWeight, percent: Percent) {
-  claim @loads == old @loads + loads
-  claim @sweetness.units == old @sweetness.units + loads * percent.units
-  claim @sugar.units == old @sugar.units + loads * kilograms_of_sugar(weight, percent)
+  claim @has_added(old self, loads, weight, percent)
 
   // Rounding each load, and not each delivery, makes loads of one sweetness worth exactly the same.
   per_load = Tonnes(weight).mul_div(percent.units, Sweetness(100).units, :half_even)
@@ -23,8 +21,20 @@ pub fn Tally.add(edit self, loads: Loads, weight: LoadWeight, percent: Percent) 
   @sugar += per_load * loads
 }
 
+pub spec fn Tally.has_added(
+  self,
+  before: Tally,
+  loads: Int,
+  weight: LoadWeight,
+  percent: Percent,
+) -> Bool {
+  @loads == before.loads + loads
+    and @sweetness.units == before.sweetness.units + loads * percent.units
+    and @sugar.units == before.sugar.units + loads * kilograms_of_sugar(weight, percent)
+}
+
 // The sugar in one load, to the nearest kilogram. A tie goes to the even one.
-pub spec fn kilograms_of_sugar(weight: LoadWeight, percent: Percent) -> Int {
+spec fn kilograms_of_sugar(weight: LoadWeight, percent: Percent) -> Int {
   exact = weight.units * percent.units  // in ten-thousandths of a kilogram
   (whole, rest) = (exact / 10_000, exact % 10_000)
   if rest > 5_000 or (rest == 5_000 and whole % 2 == 1) { whole + 1 } else { whole }
