@@ -5,7 +5,7 @@ import ./accounts { Account, Loads, Missed }
 import ./calendar { CrushingDay, Percent, Period, Reading, Sweetness }
 import ./names { Names }
 import ./notices { GrowerLoads, Notice, NoticeError }
-import ./setbacks { Setback, are_possible, missed_loads }
+import ./setbacks { Setback, are_possible, arrivals, group_left, mill_left, missed_loads }
 import ./sharing { Capacity, Request }
 import ./timing { LoadWeight, Tally, Tonnes }
 
@@ -201,12 +201,22 @@ spec fn is_noted(before: Account, after: Account, notice: Notice) -> Bool {
 
 // Today's capacity, with the groups in the mill's order.
 pub fn Season.capacity(self) -> Capacity {
+  claim succeeds == (@days_closed < @days.size)
+  claim if succeeds {
+    result.mill == @days[@days_closed].capacity and result.groups == @group_capacities
+  }
+
   today = @today() else fail SeasonIsOver {}
   Capacity { mill: today.capacity, groups: @group_capacities }
 }
 
 // Each member's call on today's capacity, which is for all that they have left.
 pub fn Season.requests(self) -> List<Request> {
+  claim result.size == @members.size and every at, member in @members {
+    (result[at].group, result[at].account) == (member.group, member.account)
+      and member.account.delivered + result[at].ready == member.account.estimate
+  }
+
   @members.map(member => Request {
     group: member.group,
     account: member.account,
@@ -216,9 +226,20 @@ pub fn Season.requests(self) -> List<Request> {
 
 // Today's allotments, one for each member. Asking changes nothing.
 pub fn Season.allotments(self) -> List<Allotment> {
+  claim succeeds == (@days_closed < @days.size)
+
   // These are the shares that sharing.stet and promises.stet make their claims about.
   claim if succeeds {
     result.map(allotment => allotment.loads) == sharing.allot(@requests(), @capacity())
+  }
+
+  // Each is under its own grower's name and group.
+  claim if succeeds {
+    every at, member in @members {
+      (result[at].grower, result[at].group) == (member.name, @groups[member.group].name)
+        and result[at].cut == min(result[at].loads, member.account.cut)
+        and result[at].catch_up == member.account.catch_up(result[at].loads)
+    }
   }
 
   allotted = sharing.allot(@requests(), @capacity())
@@ -240,7 +261,11 @@ pub data DayReport { day: CrushingDay, deliveries: List<Delivery> }
 
 pub data Delivery { allotment: Allotment, missed: Missed }
 
-pub fn Delivery.loads(self) -> Loads { @allotment.loads - @missed.total() }
+pub fn Delivery.loads(self) -> Loads {
+  claim result == @arrived()
+
+  @allotment.loads - @missed.total()
+}
 
 // Records that today's allotments were delivered, apart from what the setbacks cost, and moves on
 // to the next day.
@@ -258,6 +283,20 @@ pub fn Season.close_day(edit self, setbacks: [Setback] = []) -> DayReport {
       and every at, member in @members {
         member.has_recorded(before.members[at], due[at], @tonnes_per_load, result.day.sweetness)
       }
+  }
+
+  // What the report says was delivered fits the capacity that the setbacks left.
+  claim if succeeds {
+    all_loads(result.deliveries) <= mill_left(result.day.capacity, setbacks)
+      and every at, group in @groups {
+        loads_from(result.deliveries, group.name)
+          <= group_left(before.group_capacities[at], setbacks, @group_names, at)
+      }
+  }
+
+  // On a day without setbacks, everything that was allotted is delivered.
+  claim if setbacks.is_empty() and before.today() is not none {
+    succeeds and every delivery in result.deliveries { delivery.missed == Missed {} }
   }
 
   // The next day opens with the groups' usual capacities, and nothing else changes.
@@ -298,6 +337,7 @@ pub fn Season.close_day(edit self, setbacks: [Setback] = []) -> DayReport {
 
   @days_closed += 1
   @group_capacities = usual_capacities(@groups)
+  proof idle_growers_add_nothing(deliveries)
   deliveries.retain(delivery => delivery.allotment.loads > 0)
   DayReport { day, deliveries }
 }
@@ -322,13 +362,37 @@ fn Season.deliveries(self, setbacks: [Setback]) -> List<Delivery> {
     }
   }
 
+  claim if succeeds {
+    all_loads(result) <= mill_left(@days[@days_closed].capacity, setbacks)
+      and every at, group in @groups {
+        loads_from(result, group.name)
+          <= group_left(@group_capacities[at], setbacks, @group_names, at)
+      }
+  }
+
+  claim if succeeds and setbacks.is_empty() {
+    every delivery in result { delivery.missed == Missed {} }
+  }
+
   allotments = @allotments()
   allotted = @limited_to(allotments)
+  spec ready = allotted.map(request => request.ready)
+  prove ready == sharing.allot(@requests(), @capacity())
+  proof sharing.fewer_loads(@requests(), allotted, ready, ready)
   missed = missed_loads(allotted, @capacity(), setbacks, @grower_names, @group_names)
 
   var deliveries = List<Delivery>()
   for at, allotment in take allotments {
     deliveries.push(Delivery { allotment, missed: missed[at] })
+  }
+
+  spec arrived = arrivals(allotted, missed)
+  prove arrived == deliveries.map(delivery => delivery.arrived())
+  prove all_loads(deliveries) == arrived.sum()
+  prove every at, group in @groups {
+    loads_from(deliveries, group.name) == sharing.group_total(allotted, arrived, at)
+  } by {
+    totals_agree(deliveries, group.name, allotted, arrived, at)
   }
 
   deliveries
@@ -350,10 +414,44 @@ spec fn Member.has_recorded(
   weight: LoadWeight,
   sweetness: Percent,
 ) -> Bool {
-  loads = delivery.allotment.loads - delivery.missed.total()
   (@name, @group) == (before.name, before.group)
     and @account.is_settled(before.account, delivery.allotment.loads, delivery.missed)
-    and @tally.has_added(before.tally, loads, weight, sweetness)
+    and @tally.has_added(before.tally, delivery.arrived(), weight, sweetness)
+}
+
+spec fn Delivery.arrived(self) -> Int {
+  @allotment.loads - @missed.stoppage - @missed.field - @missed.choice
+}
+
+spec fn all_loads(deliveries: [Delivery]) -> Int { deliveries.sum(delivery => delivery.arrived()) }
+
+spec fn loads_from(deliveries: [Delivery], group: Text) -> Int {
+  deliveries.sum(delivery => if delivery.allotment.group == group { delivery.arrived() } else { 0 })
+}
+
+proof fn idle_growers_add_nothing(deliveries: [Delivery]) {
+  require every delivery in deliveries { delivery.missed.total() <= delivery.allotment.loads }
+
+  spec listed = deliveries.filter(delivery => delivery.allotment.loads > 0)
+  claim all_loads(listed) == all_loads(deliveries)
+  claim every group: Text { loads_from(listed, group) == loads_from(deliveries, group) }
+}
+
+// A group's total is the same whether its growers are found by its name or by its position.
+proof fn totals_agree(
+  deliveries: [Delivery],
+  name: Text,
+  requests: [Request],
+  loads: [Int],
+  group: Int,
+) {
+  require requests.size == deliveries.size, loads.size == deliveries.size
+  require every at, delivery in deliveries {
+    loads[at] == delivery.arrived()
+      and (delivery.allotment.group == name) == (requests[at].group == group)
+  }
+
+  claim loads_from(deliveries, name) == sharing.group_total(requests, loads, group)
 }
 
 // One grower's season so far. `sweetness` is their average, and `gain` is negative for a loss.
@@ -370,6 +468,14 @@ pub data Outcome {
 // Each member's gain or loss from timing, over the days that have been closed.
 pub fn Season.outcomes(self) -> List<Outcome> {
   claim result.sum(outcome => outcome.gain.units) == 0
+
+  // Each grower is told their own figures, and the gain that timing.stet makes its claims about.
+  claim result.map(outcome => outcome.gain) == timing.gains(@members.map(member => member.tally))
+  claim every at, member in @members {
+    (result[at].grower, result[at].sugar) == (member.name, member.tally.sugar)
+      and result[at].delivered == member.tally.loads
+      and result[at].delivered + result[at].left == member.account.estimate
+  }
 
   gains = timing.gains(@members.map(member => member.tally))
   List.filled_by(@members.size, at => {

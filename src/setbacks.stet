@@ -91,6 +91,13 @@ pub fn missed_loads(
     }
   }
 
+  // With no setbacks, allotments that fit their groups lose nothing.
+  spec ready = allotted.map(request => request.ready)
+  claim if setbacks.is_empty()
+      and (every group, limit in planned.groups { group_total(allotted, ready, group) <= limit }) {
+    succeeds and every lost in result { lost == Missed {} }
+  }
+
   var missed = List.filled(allotted.size, Missed {})
   var coming = copy allotted, actual = planned
   for done, setback in setbacks {
@@ -149,6 +156,21 @@ pub fn missed_loads(
   proof sharing.fewer_loads(coming, allotted, crushed, crushed)
   proof sharing.fewer_loads(coming, allotted, hauled, hauled)
   proof sharing.fewer_loads(allotted, coming, hauled, hauled)
+  prove ready.sum() == allotted.sum(request => request.ready)
+  prove every at in 0..allotted.size {
+    if crushed[at] < ready[at] { crushed.sum() < ready.sum() }
+  } by {
+    sharing.one_fewer(allotted, allotted, crushed, ready, at)
+  }
+
+  prove every at, request in allotted {
+    if hauled[at] < ready[at] {
+      group_total(allotted, hauled, request.group) < group_total(allotted, ready, request.group)
+    }
+  } by {
+    sharing.one_fewer(allotted, allotted, hauled, ready, at)
+  }
+
   all_missed
 }
 
