@@ -313,17 +313,17 @@ pub fn Season.close_day(edit self, setbacks: [Setback] = []) -> DayReport {
   }
 
   day = @today() else fail SeasonIsOver {}
-  var deliveries = @deliveries(setbacks)
-  for at, delivery in deliveries {
+  all = @deliveries(setbacks)
+  spec due = all
+
+  // Reports are kept for a whole season, so this is a new list, with no room for idle growers.
+  var deliveries = List<Delivery>()
+  for at, delivery in take all {
+    invariant deliveries == due[..at].filter(earlier => earlier.allotment.loads > 0)
     invariant @members.size == before.members.size
     invariant every other, member in @members {
       if other < at {
-        member.has_recorded(
-          before.members[other],
-          deliveries[other],
-          @tonnes_per_load,
-          day.sweetness,
-        )
+        member.has_recorded(before.members[other], due[other], @tonnes_per_load, day.sweetness)
       } else {
         member == before.members[other]
       }
@@ -333,12 +333,12 @@ pub fn Season.close_day(edit self, setbacks: [Setback] = []) -> DayReport {
     edit member = @members[at]
     member.account.settle(delivery.allotment.loads, delivery.missed)
     member.tally.add(delivery.loads(), @tonnes_per_load, day.sweetness)
+    deliveries.push(delivery)
   }
 
   @days_closed += 1
   @group_capacities = usual_capacities(@groups)
-  proof idle_growers_add_nothing(deliveries)
-  deliveries.retain(delivery => delivery.allotment.loads > 0)
+  proof idle_growers_add_nothing(due)
   DayReport { day, deliveries }
 }
 
@@ -382,6 +382,7 @@ fn Season.deliveries(self, setbacks: [Setback]) -> List<Delivery> {
   missed = missed_loads(allotted, @capacity(), setbacks, @grower_names, @group_names)
 
   var deliveries = List<Delivery>()
+  deliveries.reserve(allotments.size)
   for at, allotment in take allotments {
     deliveries.push(Delivery { allotment, missed: missed[at] })
   }
