@@ -52,3 +52,24 @@ test "a calendar that leaves a day in doubt is refused" {
     ..,
   })
 }
+
+type Day = Int where 1 <= it <= 31
+type Periods = List<(Day, Day, Loads)> where 1 <= it.size <= 4
+
+test "each day has the capacity of the one period that covers it" (spans: Periods) {
+  periods = spans.map(((a, b, loads)) => period(min(a, b), max(a, b), loads))
+  var expected = List<(Date, Loads)>()
+  for date in july(1).through(july(31)) {
+    covering = periods.filter(each_period => each_period.from <= date <= each_period.to)
+    if covering.size > 1 {
+      expect crushing_days(periods, flat()) fails CalendarError.two_capacities(_)
+      return
+    }
+
+    if periods.any(earlier => earlier.from <= date) and periods.any(later => date <= later.to) {
+      expected.push((date, covering.first()?.loads else 0))
+    }
+  }
+
+  expect crushing_days(periods, flat()).map(day => (day.date, day.capacity)) == expected
+}

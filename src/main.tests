@@ -106,6 +106,26 @@ test "a mistake in the diary exits with 1, and prints no report" with scenarios 
   })
 }
 
+test "a notice that can't be right is named by its date and its grower" with scenarios {
+  (notice, message) = each(
+    (
+      `"cut", "grower": "Ann", "loads": 3`,
+      `"Ann" can't have cut more than the 2 left of the estimate`,
+    ),
+    (
+      `"estimate", "grower": "Ann", "loads": 1`,
+      `the estimate for "Ann" can't be under the 2 delivered or cut`,
+    ),
+    (`"cut", "grower": "Cho", "loads": 1`, `no grower is named "Cho"`),
+  )
+
+  with_tool(() => {
+    write_file("diary", diary_json.replace(`"cut", "grower": "Ann", "loads": 1`, notice))
+    expect run_command("timing mill --diary diary")
+      == CommandResult { exit_code: 1, stderr: "cane-shares: diary: 2027-07-02: {message}\n" }
+  })
+}
+
 test "damaged input is read or refused, and never crashes the tool" (
   is_diary: Bool,
   position: u16,

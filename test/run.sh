@@ -25,5 +25,13 @@ expect_text out 'River,Costa,180,0,'
 expect_exit 2 "$PROGRAM" timing missing
 expect_text err 'no such file or folder'
 
+expect_exit 2 "$PROGRAM" timing "$example/mill.json" --no-such-option
+
+# A report that can't be written mustn't look like a success. Not every system has /dev/full.
+if [ -c /dev/full ]; then
+  expect_exit 3 sh -c '"$PROGRAM" timing "$1" > /dev/full' sh "$example/mill.json"
+  expect_text err 'the output is incomplete'
+fi
+
 expect_exit 0 "$PROGRAM" --help
 expect_text out usage
