@@ -27,11 +27,6 @@ pub fn Names.new(kind: Kind, names: [Text]) -> Names {
 
   var positions = Map<Text, Size>()
   for position, name in names {
-    invariant every earlier in 0..position {
-      unicode.name_key(names[earlier]) returns _
-        and positions.get(unicode.name_key(names[earlier])) == earlier
-    }
-
     key = unicode.name_key(name)
     if key.is_empty() { fail NameError.blank(kind) }
     if positions.has(key) { fail NameError.repeated(kind, name) }

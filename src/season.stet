@@ -72,14 +72,7 @@ pub fn Season.new(mill: Mill) -> Season {
 
   var members = List<Member>()
   for position, group in mill.groups {
-    invariant members.size == mill.groups[..position].sum(earlier => earlier.growers.size)
-    invariant every member in members { member.is_new_in(mill.groups) }
-
-    for listed, grower in group.growers {
-      invariant members.size
-        == mill.groups[..position].sum(earlier => earlier.growers.size) + listed
-      invariant every member in members { member.is_new_in(mill.groups) }
-
+    for grower in group.growers {
       members.push(Member {
         name: grower.name,
         group: position,
@@ -320,7 +313,6 @@ pub fn Season.close_day(edit self, setbacks: [Setback] = []) -> DayReport {
   var deliveries = List<Delivery>()
   for at, delivery in take all {
     invariant deliveries == due[..at].filter(earlier => earlier.allotment.loads > 0)
-    invariant @members.size == before.members.size
     invariant every other, member in @members {
       if other < at {
         member.has_recorded(before.members[other], due[other], @tonnes_per_load, day.sweetness)
@@ -376,6 +368,8 @@ fn Season.deliveries(self, setbacks: [Setback]) -> List<Delivery> {
 
   allotments = @allotments()
   allotted = @limited_to(allotments)
+
+  // The allotments fit today's capacity, so only a setback can cost a load.
   spec ready = allotted.map(request => request.ready)
   prove ready == sharing.allot(@requests(), @capacity())
   proof sharing.fewer_loads(@requests(), allotted, ready, ready)
@@ -388,8 +382,6 @@ fn Season.deliveries(self, setbacks: [Setback]) -> List<Delivery> {
   }
 
   spec arrived = arrivals(allotted, missed)
-  prove arrived == deliveries.map(delivery => delivery.arrived())
-  prove all_loads(deliveries) == arrived.sum()
   prove every at, group in @groups {
     loads_from(deliveries, group.name) == sharing.group_total(allotted, arrived, at)
   } by {

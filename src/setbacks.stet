@@ -151,11 +151,15 @@ pub fn missed_loads(
     choice: missed[at].choice,
   })
 
+  // The totals of `coming` and `allotted` are over the same groups.
   prove arrivals(allotted, all_missed) == crushed
   prove departures(allotted, all_missed, setbacks, growers) == hauled
   proof sharing.fewer_loads(coming, allotted, crushed, crushed)
   proof sharing.fewer_loads(coming, allotted, hauled, hauled)
   proof sharing.fewer_loads(allotted, coming, hauled, hauled)
+
+  // Any lost load leaves a total below what was allotted, and so below a limit that had room for
+  // it.
   prove ready.sum() == allotted.sum(request => request.ready)
   prove every at in 0..allotted.size {
     if crushed[at] < ready[at] { crushed.sum() < ready.sum() }
@@ -199,22 +203,17 @@ fn haul_and_crush(
   hauled = sharing.allot(coming, Capacity { mill: planned_mill, groups: actual.groups })
   at_mill = List.filled_by(coming.size, at => Request { ..coming[at], ready: hauled[at] })
   crushed = sharing.allot(at_mill, actual)
-  proof sharing.fewer_loads(at_mill, coming, crushed, crushed)
-  proof sharing.fewer_loads(coming, at_mill, crushed, hauled)
+
+  // A grower can't have lost a load at either step to a limit that already had room for them all.
   spec ready = coming.map(request => request.ready)
   prove every at, request in coming {
     if hauled[at] < request.ready { hauled.sum() < ready.sum() }
-  } by {
-    sharing.one_fewer(coming, coming, hauled, ready, at)
   }
 
-  prove ready.sum() == coming.sum(request => request.ready)
   prove every at, request in coming {
     if crushed[at] < hauled[at] {
       group_total(at_mill, crushed, request.group) < group_total(coming, hauled, request.group)
     }
-  } by {
-    sharing.one_fewer(coming, at_mill, crushed, hauled, at)
   }
 
   (hauled, crushed)

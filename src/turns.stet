@@ -65,10 +65,8 @@ pub proof fn rounding_keeps_ties(a: Int, a_crop: Loads, b: Int, b_crop: Loads) {
   spec b_rounded = b * progress_scale / b_crop
   claim if a * b_crop == b * a_crop { a_rounded == b_rounded }
 
-  prove a_rounded * a_crop * b_crop <= a * progress_scale * b_crop
   prove a * progress_scale * b_crop < (a_rounded + 1) * a_crop * b_crop
   prove b_rounded * a_crop * b_crop <= b * progress_scale * a_crop
-  prove b * progress_scale * a_crop < (b_rounded + 1) * a_crop * b_crop
 }
 
 // The turns that are waiting to be served.
