@@ -42,7 +42,8 @@
 - A day's notices apply in the order given, and a later one replaces an earlier one on the same thing.
 - The mill is shut between periods of capacity. Periods can't overlap.
 - Sweetness runs straight between the curve's points, to 0.01%, and is the same for every grower.
-  The curve has to cover the whole season. A load's sugar is rounded to the kilogram.
+  The curve has to cover the whole season. A load's sugar is rounded to the nearest kilogram.
+  In both, a tie goes to the even figure.
 - Names ignore case and spaces at either end. No two growers, and no two groups, may share one.
 - With `--date` or `--through`, later diary entries are checked only for their form and their dates.
 - To keep the arithmetic exact, a count of loads is at most a billion, and a load 1,000 tonnes.

@@ -98,18 +98,37 @@ Proved of a day's allotments, for any growers' accounts and any capacities:
   a grower who is less far through their crop, or who is level and listed earlier. That's measured
   at the middle of the load, and counts loads missed by choice as done until they come up again.
 
-Also proved:
-- When a day is entered in a grower's account, every allotted load ends up delivered or owed, and
-  nobody is owed more cane than they have.
-- A smaller estimate drops ordinary loads first, then those missed by choice, to rain or a
+Proved of a season, from one day to the next:
+- It opens with every grower in their own group, and their whole crop to deliver. Each day is shared
+  by that day's capacities and the accounts as they stand, so the promises above hold on every day.
+- What a day's report says was delivered fits the capacity that the setbacks left the mill and each
+  group. Of several setbacks, the lowest counts. A day with none delivers all that was allotted.
+- A grower's `missed` loads are owed under the cause that was given, and no others are put down to
+  choice. Any more are owed to rain or a breakdown only if the group sent all that it still could,
+  and to a stoppage only if the group could send them and the mill crushed all that it still could.
+- Each grower's account and sugar move by just what the report says. Every allotted load ends up
+  delivered or owed, and nobody is owed more cane than they have. A load's sugar is its weight times
+  the day's sweetness, to the nearest kilogram.
+- A notice changes only what it names, and never what's been delivered. A group's notice lasts one
+  day. A smaller estimate drops ordinary loads first, then those missed by choice, to rain or a
   breakdown, and to a stoppage.
-- A load's sugar is its weight times the day's sweetness, to the nearest kilogram.
-- A notice or a setback that's refused leaves the season as it was.
-- Gains and losses add up to exactly zero. Given each grower's loads and sugar, each gain is within
-  a kilogram of the exact figure.
+- A notice or a setback is refused exactly when the season is over, a name is unknown, or a figure
+  doesn't fit the grower's account or allotment. One that's refused leaves the season as it was.
+- Gains and losses add up to exactly zero. Each is within a kilogram of the exact figure for the
+  loads and sugar that were recorded.
 
-Only tested: that the right capacities, groups and accounts are fed in each day; whose loads a
-setback costs; the sweetness curve; the diary; and the command and its
-reports. The tests include a plain model of a day's sharing, generated seasons, and a season of 5,000
-growers, which takes about a second. That nobody misses more than they were allotted is checked at
-run time.
+The proofs are about calls that return. They don't rule out a panic: some indexes and sums are
+checked at run time, and so are the arguments of a caller who uses accounts.stet or sharing.stet
+directly.
+
+Only tested:
+- Which growers bear a stoppage, rain or a breakdown that they share. The proofs say how many loads
+  it costs and why they're owed, but not that the usual order decides who gets through.
+- That a valid mill is accepted, and that each day's capacity and sweetness follow from its periods
+  and its curve.
+- Which spellings count as the same name, and a grower's average sweetness and group in the timing
+  report.
+- The diary, the command, and the layout of its reports.
+
+The tests include disturbed seasons that are compared each day with a plain model of every load
+([src/model.tests](src/model.tests)), and a season of 5,000 growers, which takes about a second.
