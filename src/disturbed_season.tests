@@ -1,6 +1,5 @@
 // Runs disturbed seasons through both the library and the model. They have to agree each day on who
 // is allotted what, whose loads are lost, and why each load is owed.
-import arrays
 import random
 import ./model { Farm, Plan, Why, count_by_reason }
 import ./notices { GroupLoads, GrowerLoads, MillLoads, NoticeError }
@@ -114,7 +113,7 @@ fn disturb(edit plan: Plan, farms: [Farm], events: [Event]) -> List<Setback> {
   setbacks
 }
 
-fn compare_with_model(crops: [Crop; 5], days: Days) {
+fn compare_with_model(crops: [Crop], days: Days) {
   figures = mill(31, usual_mill, [
     group("North", usual_group, [("Ann", crops[0]), ("Bob", crops[1])]),
     group("South", usual_group, [("Cho", crops[2]), ("Dee", crops[3])]),
@@ -172,7 +171,7 @@ fn draw_event(edit rng: random.Rng) -> Event {
 // Generated values lean toward short seasons and empty fields, where few growers are owed at once.
 test "a full season with trouble on most days agrees with the model" (seed: u32) {
   var rng = random.new(seed)
-  crops = arrays.map([0; 5], _ => Crop(10 + rng.below(31)))
+  crops = List.filled_by(5, _ => Crop(10 + rng.below(31)))
   days = List.filled_by(31, _ => List.filled_by(rng.below(6), _ => draw_event(edit rng)))
   compare_with_model(crops, days)
 }
