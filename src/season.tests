@@ -221,3 +221,14 @@ test "only loads that arrive count toward a gain" {
   // Five loads came at 10% and five at 11%, and half a point of 20 tonnes is 0.1.
   expect season.gains() == [-0.2, -0.3, 0.5]
 }
+
+test "an estimate that's corrected the same morning writes off nothing" {
+  (cause, owed) =
+    each((Cause.mill_stoppage, Missed { stoppage: 5 }), (Cause.choice, Missed { choice: 5 }))
+
+  var season = Season.new(small_mill())
+  _ = season.close_day([miss("Cho", 5, cause)])
+  season.note(estimate("Cho", 0))
+  season.note(estimate("Cho", 50))
+  expect season.owed()[2] == owed
+}
