@@ -232,3 +232,38 @@ test "an estimate that's corrected the same morning writes off nothing" {
   season.note(estimate("Cho", 50))
   expect season.owed()[2] == owed
 }
+
+type Subject = cut_cane | crop | mill_capacity | group_capacity
+type Figure = Int where 0 <= it <= 12
+type Lost = Int where 0 <= it <= 2
+
+fn notice_on(subject: Subject, loads: Figure) -> Notice {
+  match subject {
+    :cut_cane => cut("Ann", loads)
+    :crop => estimate("Ann", loads)
+    :mill_capacity => :mill_capacity(MillLoads { loads })
+    :group_capacity => :group_capacity(GroupLoads { group: "All", loads })
+  }
+}
+
+test "a notice that's replaced the same morning leaves no trace" (
+  lost: [Lost; 3],
+  earlier: List<Figure>,
+  last: Figure,
+) {
+  var season = Season.new(mill(2, 6, [group("All", 6, [("Ann", 10)])]))
+  _ = season.close_day([
+    miss("Ann", lost[0], :mill_stoppage),
+    miss("Ann", lost[1], :rain),
+    miss("Ann", lost[2], :choice),
+  ])
+
+  subject = each(Subject.all)
+  var corrected = copy season
+  for loads in earlier + [last] {
+    corrected.note(notice_on(subject, loads)) catch NoticeError(_) {}
+  }
+
+  season.note(notice_on(subject, last)) catch NoticeError(_) { return }
+  expect corrected == season
+}
