@@ -111,7 +111,8 @@ Proved of a season, from one day to the next:
   the day's sweetness, to the nearest kilogram.
 - A notice changes only what it names, and never what's been delivered. A group's notice lasts one
   day. A smaller estimate drops ordinary loads first, then those missed by choice, to rain or a
-  breakdown, and to a stoppage.
+  breakdown, and to a stoppage. Each estimate starts from what was owed when the day opened, so one
+  that's corrected the same morning costs nothing.
 - A notice or a setback is refused exactly when the season is over, a name is unknown, or a figure
   doesn't fit the grower's account or allotment. One that's refused leaves the season as it was.
 - Gains and losses add up to exactly zero. Each is within a kilogram of the exact figure for the

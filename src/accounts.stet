@@ -66,29 +66,29 @@ pub fn Account.set_cut(edit self, loads: Loads) {
   @cut = loads
 }
 
-// Changes the size of the crop. A smaller one loses its ordinary loads first, and then whatever is
-// at the back of the queue.
-pub fn Account.set_estimate(edit self, estimate: Loads) {
+// Changes the size of the crop, and leaves the grower owed as much of `debts` as it has cane for. A
+// smaller one loses its ordinary loads first, and then whatever is at the back of the queue.
+pub fn Account.set_estimate(edit self, estimate: Loads, debts: Missed) {
   require @delivered + @cut <= estimate
 
-  claim @is_resized(old self, estimate)
+  claim @is_resized(old self, estimate, debts)
 
   left = estimate - @delivered
-  stoppage = min(@owed.stoppage, left)
-  field = min(@owed.field, left - stoppage)
-  @owed = Missed { stoppage, field, choice: min(@owed.choice, left - stoppage - field) }
+  stoppage = min(debts.stoppage, left)
+  field = min(debts.field, left - stoppage)
+  @owed = Missed { stoppage, field, choice: min(debts.choice, left - stoppage - field) }
   @estimate = estimate
 }
 
 // A debt is only written off when there's no cane left to deliver for it, and the least urgent goes
 // first.
-pub spec fn Account.is_resized(self, before: Account, estimate: Loads) -> Bool {
+pub spec fn Account.is_resized(self, before: Account, estimate: Loads, debts: Missed) -> Bool {
   @estimate == estimate
     and @delivered == before.delivered
     and @cut == before.cut
-    and @owed.stoppage == min(before.owed.stoppage, @left())
-    and @owed.stoppage + @owed.field == min(before.owed.stoppage + before.owed.field, @left())
-    and @owed.total() == min(before.owed.total(), @left())
+    and @owed.stoppage == min(debts.stoppage, @left())
+    and @owed.stoppage + @owed.field == min(debts.stoppage + debts.field, @left())
+    and @owed.total() == min(debts.total(), @left())
 }
 
 // Records what became of a day's allotment. Its loads leave the front of the queue, and those that

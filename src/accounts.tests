@@ -35,10 +35,11 @@ test "cut cane is delivered first, and stays cut until it is" {
 test "a smaller estimate loses ordinary loads first, and a stoppage's last" {
   var account = Account.new(10)
   account.settle(4, Missed { stoppage: 1, field: 1, choice: 1 })
-  account.set_estimate(4)
+  debts = account.owed
+  account.set_estimate(4, debts)
   expect account.queue() == [:stoppage, :field, :choice]
-  account.set_estimate(3)
+  account.set_estimate(3, debts)
   expect account.queue() == [:stoppage, :field]
-  account.set_estimate(2)
+  account.set_estimate(2, debts)
   expect account.queue() == [:stoppage]
 }

@@ -40,6 +40,7 @@ table owed_as(cause: Cause) -> Why {
 // Gives the morning's news to both, and returns the model's plan for the day.
 fn open_day(edit season: Season, edit farms: List<Farm>, events: [Event]) -> Plan {
   var mill_limit = usual_mill, group_limits = Map.of(groups, name => (name, usual_group))
+  overnight = farms.map(farm => farm.queue)
   for event in events {
     match event {
       :cut(who, loads) => {
@@ -60,6 +61,7 @@ fn open_day(edit season: Season, edit farms: List<Farm>, events: [Event]) -> Pla
           expect season.note(:estimate(notice)) fails NoticeError.estimate_too_low(_, _)
         } else {
           season.note(:estimate(notice))
+          farm.queue = overnight[who]  // It replaces any earlier estimate today.
           farm.resize(loads - farm.delivered)
         }
       }

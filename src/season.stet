@@ -44,6 +44,7 @@ pub type Season {
   tonnes_per_load: LoadWeight,
   groups: List<Group>,
   group_capacities: List<Loads>,  // today's
+  opening_debts: List<Missed>,    // what each member was owed before today's notices
   grower_names: Names,
   group_names: Names,
 }
@@ -54,6 +55,7 @@ pub type Season {
   claim every at, member in @members { @grower_names.find(member.name) == at }
   claim every at, group in @groups { @group_names.find(group.name) == at }
   claim @group_capacities.size == @groups.size
+  claim @opening_debts.size == @members.size
   claim every member in @members { member.group < @groups.size }
 
 pub fn Season.new(mill: Mill) -> Season {
@@ -66,7 +68,7 @@ pub fn Season.new(mill: Mill) -> Season {
   claim if succeeds {
     result.days_closed == 0
       and result.groups == mill.groups
-      and result.has_usual_capacities()
+      and result.has_just_opened()
       and result.tonnes_per_load == mill.tonnes_per_load
   }
 
@@ -85,6 +87,7 @@ pub fn Season.new(mill: Mill) -> Season {
     days: calendar.crushing_days(mill.capacity, mill.sweetness),
     grower_names: Names.new(:grower, members.map(member => member.name)),
     group_names: Names.new(:group, mill.groups.map(group => group.name)),
+    opening_debts: debts_of(members),
     members,
     tonnes_per_load: mill.tonnes_per_load,
     groups: mill.groups,
@@ -94,6 +97,8 @@ pub fn Season.new(mill: Mill) -> Season {
 
 fn usual_capacities(groups: [Group]) -> List<Loads> { groups.map(group => group.capacity) }
 
+fn debts_of(members: [Member]) -> List<Missed> { members.map(member => member.account.owed) }
+
 spec fn Member.is_new_in(self, groups: [Group]) -> Bool {
   @group < groups.size
     and groups[@group].growers.has(Grower { name: @name, estimate: @account.estimate })
@@ -101,9 +106,12 @@ spec fn Member.is_new_in(self, groups: [Group]) -> Bool {
     and @tally == Tally {}
 }
 
-spec fn Season.has_usual_capacities(self) -> Bool {
+// How a day opens: the groups have their usual capacities, and no debt has yet been written off.
+spec fn Season.has_just_opened(self) -> Bool {
   @group_capacities.size == @groups.size
-    and every at, group in @groups { @group_capacities[at] == group.capacity }
+    and (every at, group in @groups { @group_capacities[at] == group.capacity })
+    and @opening_debts.size == @members.size
+    and every at, member in @members { @opening_debts[at] == member.account.owed }
 }
 
 // The first day that hasn't been closed, or none once the season is over.
@@ -128,7 +136,7 @@ pub fn Season.note(edit self, notice: Notice) {
         and every at, member in @members {
           if before.grower_names.find(news.grower) == at {
             member == Member { ..before.members[at], account: member.account }
-              and is_noted(before.members[at].account, member.account, notice)
+              and is_noted(before.members[at].account, member.account, notice, @opening_debts[at])
           } else {
             member == before.members[at]
           }
@@ -155,10 +163,13 @@ pub fn Season.note(edit self, notice: Notice) {
       account.set_cut(loads)
     }
     :estimate(GrowerLoads { grower, loads }) => {
-      edit account = @members[@grower_names.position(grower)].account
+      at = @grower_names.position(grower)
+      edit account = @members[at].account
       least = account.delivered + account.cut
       if loads < least { fail NoticeError.estimate_too_low(grower, least) }
-      account.set_estimate(loads)
+
+      // An earlier estimate today may have written off debts that this one has cane for.
+      account.set_estimate(loads, @opening_debts[at])
     }
     :mill_capacity(mill) => @days[@days_closed].capacity = mill.loads
     :group_capacity(group) => @group_capacities[@group_names.position(group.group)] = group.loads
@@ -181,13 +192,13 @@ spec fn Season.account_of(self, grower: Text) -> Account? {
   @members.get(try @grower_names.find(grower))?.account
 }
 
-spec fn is_noted(before: Account, after: Account, notice: Notice) -> Bool {
+spec fn is_noted(before: Account, after: Account, notice: Notice, opening_debts: Missed) -> Bool {
   match notice {
     :cut(news) => after.cut == news.loads
       and after.estimate == before.estimate
       and after.delivered == before.delivered
       and after.owed == before.owed
-    :estimate(news) => after.is_resized(before, news.loads)
+    :estimate(news) => after.is_resized(before, news.loads, opening_debts)
     else => after == before
   }
 }
@@ -292,16 +303,17 @@ pub fn Season.close_day(edit self, setbacks: [Setback] = []) -> DayReport {
     succeeds and every delivery in result.deliveries { delivery.missed == Missed {} }
   }
 
-  // The next day opens with the groups' usual capacities, and nothing else changes.
+  // The next day opens afresh, and nothing else changes.
   claim if succeeds {
     before.today() == result.day
       and @days_closed == before.days_closed + 1
-      and @has_usual_capacities()
+      and @has_just_opened()
       and identical(self, Season {
         ..before,
         days_closed: @days_closed,
         members: @members,
         group_capacities: @group_capacities,
+        opening_debts: @opening_debts,
       })
   }
 
@@ -330,6 +342,7 @@ pub fn Season.close_day(edit self, setbacks: [Setback] = []) -> DayReport {
 
   @days_closed += 1
   @group_capacities = usual_capacities(@groups)
+  @opening_debts = debts_of(@members)
   proof idle_growers_add_nothing(due)
   DayReport { day, deliveries }
 }
