@@ -56,3 +56,14 @@ test "an entry for a day that's already closed isn't silently dropped" {
   _ = season.close_day()
   expect replay(edit season, [Entry { date: july(1) }]) fails BadEntry { .. }
 }
+
+test "a refused entry doesn't shut the mill" {
+  diary = """
+    [\{"date": "2027-07-02", "notices": [\{"type": "mill_capacity", "loads": 0}],
+      "setbacks": [\{"type": "rain", "group": "East"}]}]
+    """
+  var season = Season.new(small_mill())
+  expect replay(edit season, json.decode_strict<List<Entry>>(diary)) fails BadEntry { .. }
+  expect season.today()?.date == july(2)
+  expect season.allotments().map(allotment => allotment.loads) == [2, 3, 5]
+}
