@@ -41,6 +41,9 @@ pub fn replay(edit season: Season, entries: [Entry], through: Date? = none) -> L
 }
 
 fn run_day(edit season: Season, entries: [Entry]) -> DayReport {
+  // A day that's refused leaves none of its news behind.
+  claim if fails { identical(season, old season) }
+
   for entry in entries {
     for notice in entry.notices { season.note(notice) }
   }
