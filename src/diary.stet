@@ -17,7 +17,8 @@ pub BadEntry is Shown {
 
 // Closes each open day, up to and including `through` if that's given, and reports on them. A day
 // with no entry goes as allotted, so beyond the diary's end this is a forecast. Entries may be in
-// any order, and several may share a date. If one is bad, the days before it stay closed.
+// any order, and several may share a date. If one is bad, the days before it stay closed, and its
+// own day is left as it was.
 pub fn replay(edit season: Season, entries: [Entry], through: Date? = none) -> List<DayReport> {
   for entry in entries {
     if not season.is_open_on(entry.date) {
@@ -44,9 +45,14 @@ fn run_day(edit season: Season, entries: [Entry]) -> DayReport {
   // A day that's refused leaves none of its news behind.
   claim if fails { identical(season, old season) }
 
-  for entry in entries {
-    for notice in entry.notices { season.note(notice) }
-  }
+  notices = entries.flat_map(entry => entry.notices)
+  setbacks = entries.flat_map(entry => entry.setbacks)
+  if notices.is_empty() { return season.close_day(setbacks) }
 
-  season.close_day(entries.flat_map(entry => entry.setbacks))
+  // A notice can't be taken back, so these are tried on a copy.
+  var trial = copy season
+  for notice in notices { trial.note(notice) }
+  report = trial.close_day(setbacks)
+  season = trial
+  report
 }
