@@ -1,0 +1,37 @@
+#!/bin/sh
+# Adds the library to a new project, and makes each call that README.md lists from there. It runs in
+# an empty folder.
+set -eu
+
+library=$(cd "$(dirname "$0")/.." && pwd)
+stet new caller tool empty
+cd caller
+stet add "$library" mill/cane_shares
+cp "$library/example/mill.json" "$library/example/diary.json" src
+
+cat > src/main.stet << 'END'
+import json
+import mill/cane_shares { Entry, GrowerLoads, Mill, NameError, Season, replay }
+
+const mill: [u8] = embed "mill.json"
+const diary: [u8] = embed "diary.json"
+
+fn main() {
+  var season = Season.new(json.decode_strict<Mill>(mill))
+  season.note(:cut(GrowerLoads { grower: "Nobody", loads: 1 })) catch NameError(problem) {
+    Console.print("{problem}")
+  }
+
+  Console.print("{season.allotments().sum(allotment => Int(allotment.loads))} loads")
+  _ = season.close_day()
+  _ = replay(edit season, json.decode_strict<List<Entry>>(diary))
+  Console.print("Costa gained {season.outcomes()[2].gain}")
+}
+END
+
+stet run > out
+diff out - << 'END'
+no grower is named "Nobody"
+40 loads
+Costa gained 2.927
+END
