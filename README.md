@@ -73,8 +73,9 @@ changes in the diary and leave the mill's file alone.
 
 ## The library
 
-It's all of src/ apart from main.stet, and uses no files, clock or network. Start from
-[example/demo.stet](example/demo.stet) and [src/season.stet](src/season.stet).
+In your own project, run `stet add FOLDER mill/cane_shares` with this folder, and then write
+`import mill/cane_shares`. The library uses no files, clock or network. Start from
+[example/demo.stet](example/demo.stet). [cane_shares.stet](cane_shares.stet) lists all that it exports.
 
 | Call | What it does |
 |-|-|
@@ -83,7 +84,7 @@ It's all of src/ apart from main.stet, and uses no files, clock or network. Star
 | `season.allotments()` | Returns today's truckloads for each grower |
 | `season.close_day(setbacks)` | Records what was delivered and what's owed, and opens the next day |
 | `season.outcomes()` | Returns each grower's gain or loss so far |
-| `diary.replay(edit season, entries)` | Runs the remaining days. Give it a copy of the season for a forecast |
+| `replay(edit season, entries)` | Runs the remaining days. Give it a copy of the season for a forecast |
 
 ## What's proved, and what's tested
 
@@ -119,8 +120,8 @@ Proved of a season, from one day to the next:
   loads and sugar that were recorded.
 
 The proofs are about calls that return. They don't rule out a panic: some indexes and sums are
-checked at run time, and so are the arguments of a caller who uses accounts.stet or sharing.stet
-directly.
+checked at run time, and so are the arguments of a caller who builds an `Account` or a `Delivery` of
+their own.
 
 Only tested:
 - Which growers bear a stoppage, rain or a breakdown that they share. The proofs say how many loads

@@ -1,6 +1,6 @@
 // Drives the library directly: two growers, and a stoppage on the first of three days.
-import time { Date }
 import cane_shares { Group, Grower, GrowerLoads, Mill, Period, Reading, Season, Stoppage }
+import time { Date }
 
 fn july(day: Int) -> Date { Date.of(2027, 7, day) else panic("July has no such day") }
 

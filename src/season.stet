@@ -2,10 +2,12 @@
 import json { Json }
 import time { Date }
 import ./accounts { Account, Loads, Missed }
-import ./calendar { CrushingDay, Percent, Period, Reading, Sweetness }
-import ./names { Names }
+import ./calendar { CalendarError, CrushingDay, Percent, Period, Reading, Sweetness }
+import ./names { NameError, Names }
 import ./notices { GrowerLoads, Notice, NoticeError }
-import ./setbacks { Setback, are_possible, arrivals, group_left, mill_left, missed_loads }
+import ./setbacks {
+  MoreThanAllotted, Setback, are_possible, arrivals, group_left, mill_left, missed_loads,
+}
 import ./sharing { Capacity, Request }
 import ./timing { LoadWeight, Tally, Tonnes }
 
@@ -58,7 +60,7 @@ pub type Season {
   claim @opening_debts.size == @members.size
   claim every member in @members { member.group < @groups.size }
 
-pub fn Season.new(mill: Mill) -> Season {
+pub fn Season.new(mill: Mill) -> Season fails CalendarError | NameError {
   // Every grower starts in their own group, with their whole crop still to deliver.
   claim if succeeds {
     result.members.size == mill.groups.sum(group => group.growers.size)
@@ -123,7 +125,7 @@ pub fn Season.is_open_on(self, date: Date) -> Bool {
 }
 
 // Takes in news that bears on today's allotments.
-pub fn Season.note(edit self, notice: Notice) {
+pub fn Season.note(edit self, notice: Notice) fails NameError | NoticeError | SeasonIsOver {
   spec before = old self
   claim fails == (before.today() is none or not before.agrees_with(notice))
   claim if fails { identical(self, before) }
@@ -204,7 +206,7 @@ spec fn is_noted(before: Account, after: Account, notice: Notice, opening_debts:
 }
 
 // Today's capacity, with the groups in the mill's order.
-pub fn Season.capacity(self) -> Capacity {
+pub fn Season.capacity(self) -> Capacity fails SeasonIsOver {
   claim succeeds == (@days_closed < @days.size)
   claim if succeeds {
     result.mill == @days[@days_closed].capacity and result.groups == @group_capacities
@@ -229,7 +231,7 @@ pub fn Season.requests(self) -> List<Request> {
 }
 
 // Today's allotments, one for each member. Asking changes nothing.
-pub fn Season.allotments(self) -> List<Allotment> {
+pub fn Season.allotments(self) -> List<Allotment> fails SeasonIsOver {
   claim succeeds == (@days_closed < @days.size)
 
   // These are the shares that sharing.stet and promises.stet make their claims about.
@@ -273,7 +275,8 @@ pub fn Delivery.loads(self) -> Loads {
 
 // Records that today's allotments were delivered, apart from what the setbacks cost, and moves on
 // to the next day.
-pub fn Season.close_day(edit self, setbacks: [Setback] = []) -> DayReport {
+pub fn Season.close_day(edit self, setbacks: [Setback] = []) -> DayReport
+    fails MoreThanAllotted | NameError | SeasonIsOver {
   spec before = old self
   claim succeeds == (before.today() is not none and before.deliveries(setbacks) succeeds)
   claim if fails { identical(self, before) }
