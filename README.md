@@ -100,8 +100,9 @@ Proved of a day's allotments, for any growers' accounts and any capacities:
   at the middle of the load, and counts loads missed by choice as done until they come up again.
 
 Proved of a season, from one day to the next:
-- It opens with every grower in their own group, and their whole crop to deliver. Each day is shared
-  by that day's capacities and the accounts as they stand, so the promises above hold on every day.
+- It opens with every grower in their own group, in the order listed, and with their whole crop to
+  deliver. Each day is shared by that day's capacities and the accounts as they stand, so the
+  promises above hold on every day.
 - What a day's report says was delivered fits the capacity that the setbacks left the mill and each
   group. Of several setbacks, the lowest counts. A day with none delivers all that was allotted.
 - A grower's `missed` loads are owed under the cause that was given, and no others are put down to
@@ -128,8 +129,7 @@ Only tested:
   it costs and why they're owed, but not that the usual order decides who gets through.
 - That a valid mill is accepted, and that each day's capacity and sweetness follow from its periods
   and its curve.
-- Which spellings count as the same name, and a grower's average sweetness and group in the timing
-  report.
+- Which spellings count as the same name, and a grower's average sweetness in the timing report.
 - The diary, the command, and the layout of its reports.
 
 The tests include disturbed seasons that are compared each day with a plain model of every load

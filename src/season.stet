@@ -67,6 +67,12 @@ pub fn Season.new(mill: Mill) -> Season fails CalendarError | NameError {
       and every member in result.members { member.is_new_in(mill.groups) }
   }
 
+  // They keep the order that the mill listed them in, which is what settles a tie.
+  claim if succeeds {
+    result.members.map(member => member.name)
+      == mill.groups.flat_map(group => group.growers.map(grower => grower.name))
+  }
+
   claim if succeeds {
     result.days_closed == 0
       and result.groups == mill.groups
@@ -309,6 +315,7 @@ pub fn Season.close_day(edit self, setbacks: [Setback] = []) -> DayReport
   // The next day opens afresh, and nothing else changes.
   claim if succeeds {
     before.today() == result.day
+      and result.day == @days[before.days_closed]
       and @days_closed == before.days_closed + 1
       and @has_just_opened()
       and identical(self, Season {
@@ -482,6 +489,7 @@ pub fn Season.outcomes(self) -> List<Outcome> {
   claim result.map(outcome => outcome.gain) == timing.gains(@members.map(member => member.tally))
   claim every at, member in @members {
     (result[at].grower, result[at].sugar) == (member.name, member.tally.sugar)
+      and result[at].group == @groups[member.group].name
       and result[at].delivered == member.tally.loads
       and result[at].delivered + result[at].left == member.account.estimate
   }

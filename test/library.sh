@@ -24,6 +24,7 @@ fn main() {
 
   Console.print("{season.allotments().sum(allotment => Int(allotment.loads))} loads")
   _ = season.close_day()
+  Console.print("{replay(edit season, [], through: season.days[2].date).size} more days")
   _ = replay(edit season, json.decode_strict<List<Entry>>(diary))
   Console.print("Costa gained {season.outcomes()[2].gain}")
 }
@@ -33,5 +34,6 @@ stet run > out
 diff out - << 'END'
 no grower is named "Nobody"
 40 loads
+2 more days
 Costa gained 2.927
 END
