@@ -108,6 +108,8 @@ Proved of a season, from one day to the next:
 - A grower's `missed` loads are owed under the cause that was given, and no others are put down to
   choice. Any more are owed to rain or a breakdown only if the group sent all that it still could,
   and to a stoppage only if the group could send them and the mill crushed all that it still could.
+- The capacity that a setback leaves a group or the mill goes to the loads that are still coming, in
+  the same order that they were allotted in.
 - Each grower's account and sugar move by just what the report says. Every allotted load ends up
   delivered or owed, and nobody is owed more cane than they have. A load's sugar is its weight times
   the day's sweetness, to the nearest kilogram.
@@ -116,7 +118,8 @@ Proved of a season, from one day to the next:
   breakdown, and to a stoppage. Each estimate starts from what was owed when the day opened, so one
   that's corrected the same morning costs nothing.
 - A notice or a setback is refused exactly when the season is over, a name is unknown, or a figure
-  doesn't fit the grower's account or allotment. One that's refused leaves the season as it was.
+  doesn't fit the grower's account or allotment. One that's refused leaves the season as it was. In
+  a diary, none of that day's other news is kept either.
 - Gains and losses add up to exactly zero. Each is within a kilogram of the exact figure for the
   loads and sugar that were recorded.
 
@@ -125,12 +128,10 @@ checked at run time, and so are the arguments of a caller who builds an `Account
 their own.
 
 Only tested:
-- Which growers bear a stoppage, rain or a breakdown that they share. The proofs say how many loads
-  it costs and why they're owed, but not that the usual order decides who gets through.
 - That a valid mill is accepted, and that each day's capacity and sweetness follow from its periods
   and its curve.
 - Which spellings count as the same name, and a grower's average sweetness in the timing report.
-- The diary, the command, and the layout of its reports.
+- The rest of the diary, the command, and the layout of its reports.
 
 The tests include disturbed seasons that are compared each day with a plain model of every load
 ([src/model.tests](src/model.tests)), and a season of 5,000 growers, which takes about a second.

@@ -416,6 +416,12 @@ fn Season.deliveries(self, setbacks: [Setback]) -> List<Delivery> {
 
 // Each member's request, for just the loads that they were allotted.
 fn Season.limited_to(self, allotments: [Allotment]) -> List<Request> {
+  // So a setback is shared by the same groups and accounts as the allotments were.
+  claim result.size == @members.size and every at, request in @requests() {
+    (result[at].group, result[at].account) == (request.group, request.account)
+      and result[at].ready == allotments[at].loads
+  }
+
   List.filled_by(@members.size, at => Request {
     group: @members[at].group,
     account: @members[at].account,

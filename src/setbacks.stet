@@ -3,6 +3,7 @@ import json { Json }
 import ./accounts { Loads, Missed, Priority }
 import ./names { Names }
 import ./sharing { Capacity, Request, group_total }
+import ./turns { turn }
 
 pub type Setback = mill_stoppage(Stoppage) | rain(Rain) | breakdown(Breakdown) | missed(Shortfall)
 
@@ -91,6 +92,29 @@ pub fn missed_loads(
     }
   }
 
+  // No load that the mill's capacity turned away had an earlier turn than one that it crushed.
+  claim if succeeds {
+    every loser, lost in result {
+      every other in 0..allotted.size {
+        if lost.stoppage > reported(setbacks, growers, loser, :stoppage) {
+          went_in_turn(allotted, arrivals(allotted, result), other, loser)
+        }
+      }
+    }
+  }
+
+  // Nor had a load that its group couldn't send, compared with one that the group sent.
+  claim if succeeds {
+    every loser, lost in result {
+      every other in 0..allotted.size {
+        if lost.field > reported(setbacks, growers, loser, :field)
+            and allotted[other].group == allotted[loser].group {
+          went_in_turn(allotted, departures(allotted, result, setbacks, growers), other, loser)
+        }
+      }
+    }
+  }
+
   // With no setbacks, allotments that fit their groups lose nothing.
   spec ready = allotted.map(request => request.ready)
   claim if setbacks.is_empty()
@@ -102,7 +126,9 @@ pub fn missed_loads(
   var coming = copy allotted, actual = planned
   for done, setback in setbacks {
     invariant every at, request in allotted {
-      coming[at].group == request.group and coming[at].ready + missed[at].total() == request.ready
+      coming[at].group == request.group
+        and coming[at].account == request.account
+        and coming[at].ready + missed[at].total() == request.ready
     }
 
     invariant every at, lost in missed {
@@ -199,6 +225,19 @@ fn haul_and_crush(
   }
 
   claim taken.sum() == actual.mill or every at in 0..coming.size { taken[at] == sent[at] }
+  claim every loser in 0..coming.size {
+    every other in 0..coming.size {
+      if taken[loser] < sent[loser] { went_in_turn(coming, taken, other, loser) }
+    }
+  }
+
+  claim every loser, request in coming {
+    every other in 0..coming.size {
+      if sent[loser] < request.ready and coming[other].group == request.group {
+        went_in_turn(coming, sent, other, loser)
+      }
+    }
+  }
 
   hauled = sharing.allot(coming, Capacity { mill: planned_mill, groups: actual.groups })
   at_mill = List.filled_by(coming.size, at => Request { ..coming[at], ready: hauled[at] })
@@ -217,6 +256,13 @@ fn haul_and_crush(
   }
 
   (hauled, crushed)
+}
+
+// Whether all of `other`'s loads that got through had their turn before the next of `loser`'s.
+spec fn went_in_turn(requests: [Request], through: [Int], other: Size, loser: Size) -> Bool {
+  through[other] == 0
+    or turn(requests[other].account, other, through[other] - 1)
+      <= turn(requests[loser].account, loser, through[loser])
 }
 
 // The loads that each grower delivered.
