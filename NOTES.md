@@ -12,6 +12,21 @@
 - **Where do rain and breakdowns rank?** After a mill stoppage, and before ordinary loads.
 - **What is a gain from timing measured against?** The same number of loads at the average sweetness
   of all that the mill crushed. The spec gives no price, so it's in tonnes of sugar.
+- **What does it cost to skip cut cane?** Each skipped turn sends one of the grower's loads to the
+  back of their queue, and the cut cane keeps its place at the front. So skipping the same 8 cut
+  loads twice shows as 16 missed by choice, and they rank with others' ordinary cut cane meanwhile.
+  They could be counted once, and go last among cut cane, but skipping again would then be free.
+- **Does a stoppage wipe out an earlier choice?** Yes. A skipped load that comes up again and is lost
+  to a stoppage ranks with any other stoppage. It could stay a choice instead.
+- **Should a larger estimate bring back what a smaller one wrote off on an earlier day?** It doesn't,
+  and estimates are trusted. So lowering one and raising it the next day clears what was missed by
+  choice, and the grower catches up at once. The debts could be remembered all season instead.
+- **Should shares look ahead?** They look only at today. So a mill with spare capacity may finish
+  before the sweetest weeks, and a group that will be short of capacity later isn't sent ahead, even
+  if that leaves cane in the field. Planning ahead would stop growers from advancing together.
+- **Should others get the room that a setback frees?** They don't that day, so the mill runs short.
+  It gets worse over several days of rain, as the wet group is allotted more to catch up. Room that
+  a `group_capacity` notice frees does go to others, so use one once the trouble is known.
 
 ## Rules that must always hold
 1. Neither the mill nor a harvesting group is allotted more truckloads in a day than it can handle.
@@ -20,21 +35,20 @@
    is cut and mine is standing. With the same exception, the whole order is a stoppage, rain or a
    breakdown, ordinary loads, and then choice.
 4. Among loads of equal priority, the next goes to whoever is least far through their crop.
-5. The mill doesn't stand idle while I have cane and my group has room.
+5. None of the mill's capacity goes unallotted while I have cane and my group has room.
 6. No load of mine is forgotten or counted twice, and I'm never allotted more than I have left.
 7. What some growers gain from timing is exactly what the others lose.
 
 ## Other rules that a user would notice
 - The mill is filled from the first day, so spare capacity ends the season early. If there's too
   little, the cane that's left shows in the timing report, and the command warns of it.
-- Shares look only at today. A group isn't sent ahead because it will be short of capacity later.
 - Cut cane counts against its group's capacity, like any other load.
 - Progress is measured at the middle of a load, and a tie goes to the grower who is listed first.
 - Loads missed by choice count as progress until they come up again, so skipping earns no turns.
-- A load that's missed again is owed once, under the latest cause.
+- An owed load that's allotted and missed again is owed once, under the latest cause.
 - A load is lost at the first step that fails it: the grower's own `missed`, then the group, then the
   mill. The capacity that a setback leaves is shared by the usual order, among the loads allotted.
-- Room that a setback frees isn't offered to others that day. Room that a notice frees is.
+- Only allotted loads can be owed, so a stoppage that's announced by a notice leaves no debt.
 - A setback doesn't mark cane as cut. Only a `cut` notice does, and deliveries then use it up.
 - Nobody delivers more than their allotment. A larger crop needs a new estimate.
 - A smaller estimate drops ordinary loads first, then those missed by choice, to rain or a
@@ -46,4 +60,6 @@
   In both, a tie goes to the even figure.
 - Names ignore case and spaces at either end. No two growers, and no two groups, may share one.
 - With `--date` or `--through`, later diary entries are checked only for their form and their dates.
+- If `--diary` is given twice, only the last file is read.
+- In CSV, a name that a spreadsheet would run as a formula has a ' put before it.
 - To keep the arithmetic exact, a count of loads is at most a billion, and a load 1,000 tonnes.
