@@ -140,3 +140,97 @@ test "damaged input is read or refused, and never crashes the tool" (
     expect if result.stdout.is_empty() { result.exit_code == 1 } else { result.exit_code == 0 }
   })
 }
+
+// Ten loads a day at 12%, from the first of July, for two growers in one group.
+fn river_mill(days: Int = 5, ann: Int = 20, bob: Int = 20) -> Text {
+  """
+    \{"tonnes_per_load": 24,
+     "capacity": [\{"from": "2027-07-01", "to": "2027-07-0{days}", "loads": 10}],
+     "sweetness": [\{"date": "2027-07-01", "percent": 12},
+                   \{"date": "2027-07-0{days}", "percent": 12}],
+     "groups": [\{"name": "River", "capacity": 10, "growers":
+                 [\{"name": "Ann", "estimate": {ann}}, \{"name": "Bob", "estimate": {bob}}]}]}
+    """
+}
+
+fn expect_allotments(mill: Str, entries: Str, options: Str, rows: [Str]) {
+  header = "date,group,grower,allotted,cut,stoppage,field,choice,delivered\n"
+  scenarios.run(main, autostart: false, files: [("mill", mill), ("diary", entries)], () => {
+    expect run_command("allotments mill --diary diary {options}")
+      == CommandResult { stdout: header + rows.join("\n") + "\n" }
+  })
+}
+
+test "a stoppage is still owed after an estimate is cut and put back" with scenarios {
+  entries = """
+    [\{"date": "2027-07-01", "setbacks": [
+       \{"type": "missed", "grower": "Ann", "loads": 5, "cause": "mill_stoppage"}]},
+     \{"date": "2027-07-02", "notices": [
+       \{"type": "estimate", "grower": "Ann", "loads": 2}, \{"type": "mill_capacity", "loads": 0}]},
+     \{"date": "2027-07-03", "notices": [\{"type": "estimate", "grower": "Ann", "loads": 20}]}]
+    """
+  expect_allotments(river_mill(), entries, "--csv --date 2027-07-03", [
+    "2027-07-03,River,Ann,8,0,5,0,0,8",
+    "2027-07-03,River,Bob,2,0,0,0,0,2",
+  ])
+}
+
+test "skipped loads still go last after an estimate is cut and put back" with scenarios {
+  entries = """
+    [\{"date": "2027-07-01", "setbacks": [
+       \{"type": "missed", "grower": "Ann", "loads": 5, "cause": "choice"}]},
+     \{"date": "2027-07-02", "notices": [\{"type": "estimate", "grower": "Ann", "loads": 0}]},
+     \{"date": "2027-07-03", "notices": [\{"type": "estimate", "grower": "Ann", "loads": 20}]}]
+    """
+  expect_allotments(river_mill(), entries, "--csv", [
+    "2027-07-01,River,Ann,5,0,0,0,0,0",
+    "2027-07-01,River,Bob,5,0,0,0,0,5",
+    "2027-07-02,River,Bob,10,0,0,0,0,10",
+    "2027-07-03,River,Ann,10,0,0,0,0,10",
+    "2027-07-04,River,Ann,5,0,0,0,0,5",
+    "2027-07-04,River,Bob,5,0,0,0,0,5",
+    "2027-07-05,River,Ann,5,0,0,0,5,5",
+  ])
+}
+
+test "dropped loads come back once each, the most urgent first" with scenarios {
+  entries = """
+    [\{"date": "2027-07-01", "setbacks": [
+       \{"type": "missed", "grower": "Ann", "loads": 2, "cause": "mill_stoppage"},
+       \{"type": "missed", "grower": "Ann", "loads": 2, "cause": "rain"},
+       \{"type": "missed", "grower": "Ann", "loads": 1, "cause": "choice"}]},
+     \{"date": "2027-07-02", "notices": [\{"type": "estimate", "grower": "Ann", "loads": 0}]},
+     \{"date": "2027-07-03", "notices": [\{"type": "estimate", "grower": "Ann", "loads": 3}]},
+     \{"date": "2027-07-04", "notices": [\{"type": "estimate", "grower": "Ann", "loads": 7}]},
+     \{"date": "2027-07-05", "notices": [\{"type": "estimate", "grower": "Ann", "loads": 9}]}]
+    """
+  expect_allotments(river_mill(days: 6), entries, "--csv", [
+    "2027-07-01,River,Ann,5,0,0,0,0,0",
+    "2027-07-01,River,Bob,5,0,0,0,0,5",
+    "2027-07-02,River,Bob,10,0,0,0,0,10",
+    "2027-07-03,River,Ann,3,0,2,1,0,3",
+    "2027-07-03,River,Bob,5,0,0,0,0,5",
+    "2027-07-04,River,Ann,4,0,0,1,1,4",
+    "2027-07-05,River,Ann,2,0,0,0,0,2",
+  ])
+}
+
+test "a morning's last estimate brings back only as many loads as it adds" with scenarios {
+  entries = """
+    [\{"date": "2027-07-01", "setbacks": [
+       \{"type": "missed", "grower": "Ann", "loads": 5, "cause": "mill_stoppage"}]},
+     \{"date": "2027-07-02", "notices": [\{"type": "estimate", "grower": "Ann", "loads": 2}],
+      "setbacks": [\{"type": "missed", "grower": "Ann", "loads": 2, "cause": "choice"}]},
+     \{"date": "2027-07-03", "notices": [
+       \{"type": "estimate", "grower": "Ann", "loads": 20},
+       \{"type": "estimate", "grower": "Ann", "loads": 3}]}]
+    """
+  expect_allotments(river_mill(), entries, "--csv", [
+    "2027-07-01,River,Ann,5,0,0,0,0,0",
+    "2027-07-01,River,Bob,5,0,0,0,0,5",
+    "2027-07-02,River,Ann,2,0,2,0,0,0",
+    "2027-07-02,River,Bob,8,0,0,0,0,8",
+    "2027-07-03,River,Ann,3,0,1,0,2,3",
+    "2027-07-03,River,Bob,7,0,0,0,0,7",
+  ])
+}
