@@ -23,10 +23,17 @@ pub type Account {
   pub readonly delivered: Loads = 0,
   pub readonly cut: Loads = 0,
   pub readonly owed: Missed = Missed {},
+
+  // Owed loads that a smaller estimate left no cane for. They're out of the queue until a larger
+  // one brings them back.
+  pub readonly dropped: Missed = Missed {},
 }
   // Only cane that the grower still has can be owed, or lie cut.
   claim @delivered + @owed.total() <= @estimate
   claim @delivered + @cut <= @estimate
+
+  // Nobody has an ordinary load while one that they missed is waiting to come back.
+  claim @dropped.total() == 0 or @delivered + @owed.total() == @estimate
 
 pub fn Account.new(estimate: Loads) -> Account { Account { estimate } }
 
@@ -91,6 +98,13 @@ pub spec fn Account.is_resized(self, before: Account, estimate: Loads, debts: Mi
     and @owed.total() == min(debts.total(), @left())
 }
 
+// Whether both have the same loads to make up for each cause, counting those that are dropped.
+pub spec fn Account.has_same_debts(self, other: Account) -> Bool {
+  @owed.stoppage + @dropped.stoppage == other.owed.stoppage + other.dropped.stoppage
+    and @owed.field + @dropped.field == other.owed.field + other.dropped.field
+    and @owed.choice + @dropped.choice == other.owed.choice + other.dropped.choice
+}
+
 // Records what became of a day's allotment. Its loads leave the front of the queue, and those that
 // were missed join it again under the reason that they were missed for.
 pub fn Account.settle(edit self, allotted: Loads, missed: Missed) {
@@ -113,6 +127,7 @@ pub fn Account.settle(edit self, allotted: Loads, missed: Missed) {
 // Every allotted load is delivered or owed, and a debt only goes away by being allotted.
 pub spec fn Account.is_settled(self, before: Account, allotted: Loads, missed: Missed) -> Bool {
   @estimate == before.estimate
+    and @dropped == before.dropped
     and @delivered == before.delivered + allotted - missed.stoppage - missed.field - missed.choice
     and @cut == max(before.cut - (@delivered - before.delivered), 0)
     and @owed.stoppage == max(before.owed.stoppage - allotted, 0) + missed.stoppage

@@ -40,7 +40,7 @@ table owed_as(cause: Cause) -> Why {
 // Gives the morning's news to both, and returns the model's plan for the day.
 fn open_day(edit season: Season, edit farms: List<Farm>, events: [Event]) -> Plan {
   var mill_limit = usual_mill, group_limits = Map.of(groups, name => (name, usual_group))
-  overnight = farms.map(farm => farm.queue)
+  overnight = farms.map(farm => (farm.queue, farm.remembered))
   for event in events {
     match event {
       :cut(who, loads) => {
@@ -61,7 +61,10 @@ fn open_day(edit season: Season, edit farms: List<Farm>, events: [Event]) -> Pla
           expect season.note(:estimate(notice)) fails NoticeError.estimate_too_low(_, _)
         } else {
           season.note(:estimate(notice))
-          farm.queue = overnight[who]  // It replaces any earlier estimate today.
+
+          // It replaces any earlier estimate today.
+          farm.queue = overnight[who].0
+          farm.remembered = overnight[who].1
           farm.resize(loads - farm.delivered)
         }
       }
@@ -146,6 +149,7 @@ fn compare_with_model(crops: [Crop], days: Days) {
       farm = farms[who]
       account = season.members[who].account
       expect (account.owed, account.cut) == (count_by_reason(farm.queue), farm.cut)
+      expect account.dropped == count_by_reason(farm.remembered)
       expect (outcome.delivered, outcome.left) == (farm.delivered, farm.queue.size)
       expect outcome.sugar.units == farm.sugar_kilograms
     }
@@ -176,4 +180,17 @@ test "a full season with trouble on most days agrees with the model" (seed: u32)
   crops = List.filled_by(5, _ => Crop(10 + rng.below(31)))
   days = List.filled_by(31, _ => List.filled_by(rng.below(6), _ => draw_event(edit rng)))
   compare_with_model(crops, days)
+}
+
+// An estimate only drops owed loads when it leaves hardly any cane, which the tests above seldom
+// draw twice for one grower.
+test "a season of low estimates that keep changing agrees with the model" (seed: u32) {
+  var rng = random.new(seed)
+  days = List.filled_by(31, _ => List.filled_by(rng.below(10), _ => match rng.below(3) {
+    0 => Event.estimate(rng.below(2), rng.below(8))
+    1 => :missed(rng.below(2), rng.below(4), Cause.all[rng.below(4)])
+    else => draw_event(edit rng)
+  }))
+
+  compare_with_model([10, 10, 10, 10, 10], days)
 }

@@ -11,20 +11,31 @@ pub table Why | rank: Int {
   choice      | 4
 }
 
-// `queue` has an item for each load that's left, and the first `cut` of them are cut.
+// `queue` has an item for each load that's left, and the first `cut` of them are cut. `remembered`
+// has one for each owed load that a smaller estimate dropped.
 pub data Farm {
   name: Text,
   group: Text,
   queue: List<Why>,
+  remembered: List<Why> = [],
   cut: Int = 0,
   delivered: Int = 0,
   sugar_kilograms: Int = 0,
 }
 
 pub fn Farm.resize(edit self, left: Int) {
+  for why in [Why.stoppage, :field, :choice] {
+    while @queue.size < left and @remembered.find(why) is some(at) {
+      @queue.push(@remembered.remove(at))
+    }
+  }
+
   while @queue.size < left { @queue.push(:ordinary) }
   for why in [Why.ordinary, :choice, :field, :stoppage] {
-    while @queue.size > left and @queue.find(why) is some(at) { _ = @queue.remove(at) }
+    while @queue.size > left and @queue.find(why) is some(at) {
+      _ = @queue.remove(at)
+      if why != :ordinary { @remembered.push(why) }
+    }
   }
 
   @queue.sort_by(why => why.rank)

@@ -110,7 +110,8 @@ fn debts_of(members: [Member]) -> List<Missed> { members.map(member => member.ac
 spec fn Member.is_new_in(self, groups: [Group]) -> Bool {
   @group < groups.size
     and groups[@group].growers.has(Grower { name: @name, estimate: @account.estimate })
-    and (@account.delivered, @account.cut, @account.owed) == (0, 0, Missed {})
+    and (@account.delivered, @account.cut) == (0, 0)
+    and (@account.owed, @account.dropped) == (Missed {}, Missed {})
     and @tally == Tally {}
 }
 
@@ -135,6 +136,9 @@ pub fn Season.note(edit self, notice: Notice) fails NameError | NoticeError | Se
   spec before = old self
   claim fails == (before.today() is none or not before.agrees_with(notice))
   claim if fails { identical(self, before) }
+
+  // No notice forgets a load that anyone missed, changes its cause, or invents one.
+  claim every at, member in @members { member.account.has_same_debts(before.members[at].account) }
 
   // A notice does what it says, and no more. None changes what's been delivered.
   claim if succeeds {
