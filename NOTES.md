@@ -18,9 +18,6 @@
   They could be counted once, and go last among cut cane, but skipping again would then be free.
 - **Does a stoppage wipe out an earlier choice?** Yes. A skipped load that comes up again and is lost
   to a stoppage ranks with any other stoppage. It could stay a choice instead.
-- **Should a larger estimate bring back what a smaller one wrote off on an earlier day?** It doesn't,
-  and estimates are trusted. So lowering one and raising it the next day clears what was missed by
-  choice, and the grower catches up at once. The debts could be remembered all season instead.
 - **Should shares look ahead?** They look only at today. So a mill with spare capacity may finish
   before the sweetest weeks, and a group that will be short of capacity later isn't sent ahead, even
   if that leaves cane in the field. Planning ahead would stop growers from advancing together.
@@ -38,6 +35,9 @@
 5. None of the mill's capacity goes unallotted while I have cane and my group has room.
 6. No load of mine is forgotten or counted twice, and I'm never allotted more than I have left.
 7. What some growers gain from timing is exactly what the others lose.
+8. No estimate forgets a load that I'm owed, or changes its cause. One that's dropped comes back
+   before any ordinary load is added.
+9. No estimate makes me owed a load that I never missed, or more loads than I have left.
 
 ## Other rules that a user would notice
 - The mill is filled from the first day, so spare capacity ends the season early. If there's too
@@ -53,6 +53,13 @@
 - Nobody delivers more than their allotment. A larger crop needs a new estimate.
 - A smaller estimate drops ordinary loads first, then those missed by choice, to rain or a
   breakdown, and to a stoppage. It can't be under what's delivered plus what's cut.
+- Owed loads that an estimate drops are remembered all season, each under its cause. Meanwhile they
+  aren't allotted, and don't count as progress.
+- The loads that a larger estimate adds are first those remembered: a stoppage, rain or a breakdown,
+  and then choice. Only the rest are ordinary. One that has come back is no longer remembered, unless
+  it's dropped again.
+- Loads that are still owed keep their cause, so restating an estimate changes nothing.
+- Estimates are trusted, since the mill supplies them.
 - A day's notices apply in the order given, and a later one replaces an earlier one on the same thing.
 - The mill is shut between periods of capacity. Periods can't overlap.
 - Sweetness runs straight between the curve's points, to 0.01%, and is the same for every grower.

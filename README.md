@@ -114,9 +114,12 @@ Proved of a season, from one day to the next:
   delivered or owed, and nobody is owed more cane than they have. A load's sugar is its weight times
   the day's sweetness, to the nearest kilogram.
 - A notice changes only what it names, and never what's been delivered. A group's notice lasts one
-  day. A smaller estimate drops ordinary loads first, then those missed by choice, to rain or a
-  breakdown, and to a stoppage. Each estimate starts from what was owed when the day opened, so one
-  that's corrected the same morning costs nothing.
+  day.
+- No estimate forgets a missed load, changes its cause, or invents one. A smaller estimate drops
+  ordinary loads first, then those missed by choice, to rain or a breakdown, and to a stoppage. The
+  owed ones are remembered, and a larger estimate brings them back in the opposite order before it
+  adds any ordinary load. Each estimate starts from the account that the day opened with, so only a
+  morning's last one counts.
 - A notice or a setback is refused exactly when the season is over, a name is unknown, or a figure
   doesn't fit the grower's account or allotment. One that's refused leaves the season as it was. In
   a diary, none of that day's other news is kept either.

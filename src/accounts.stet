@@ -3,8 +3,11 @@
 // The loads that a grower has left form a queue, in the order of `Priority`. A day's allotment is
 // the front of that queue, and so is any cane that's already cut.
 
-// Whole truckloads. The upper limit keeps exact comparisons of progress within 64 bits.
-pub type Loads = Int where 0 <= it <= 1_000_000_000
+// This limit keeps exact comparisons of progress within 64 bits.
+const most_loads = 1_000_000_000
+
+// Whole truckloads.
+pub type Loads = Int where 0 <= it <= most_loads
 
 // Why a load is in the queue, from the most urgent reason to the least.
 pub type Priority =
@@ -17,6 +20,29 @@ pub type Priority =
 pub data Missed { stoppage: Loads = 0, field: Loads = 0, choice: Loads = 0 }
 
 pub fn Missed.total(self) -> Int { @stoppage + @field + @choice }
+
+// As many of these loads as fit in `room`.
+fn Missed.most_urgent(self, room: Loads) -> Missed {
+  stoppage = min(@stoppage, room)
+  field = min(@field, room - stoppage)
+  Missed { stoppage, field, choice: min(@choice, room - stoppage - field) }
+}
+
+fn Missed.plus(self, more: Missed) -> Missed {
+  Missed {
+    stoppage: @stoppage + more.stoppage,
+    field: @field + more.field,
+    choice: @choice + more.choice,
+  }
+}
+
+fn Missed.minus(self, part: Missed) -> Missed {
+  Missed {
+    stoppage: @stoppage - part.stoppage,
+    field: @field - part.field,
+    choice: @choice - part.choice,
+  }
+}
 
 pub type Account {
   pub readonly estimate: Loads,
@@ -34,6 +60,9 @@ pub type Account {
 
   // Nobody has an ordinary load while one that they missed is waiting to come back.
   claim @dropped.total() == 0 or @delivered + @owed.total() == @estimate
+
+  // Dropped loads were all part of some earlier estimate, so they can't pile up without limit.
+  claim @estimate + @dropped.total() <= most_loads
 
 pub fn Account.new(estimate: Loads) -> Account { Account { estimate } }
 
@@ -73,29 +102,40 @@ pub fn Account.set_cut(edit self, loads: Loads) {
   @cut = loads
 }
 
-// Changes the size of the crop, and leaves the grower owed as much of `debts` as it has cane for. A
-// smaller one loses its ordinary loads first, and then whatever is at the back of the queue.
-pub fn Account.set_estimate(edit self, estimate: Loads, debts: Missed) {
-  require @delivered + @cut <= estimate
+// Changes the size of the crop from what it was in `opening`, which is this account as the day
+// opened. So it replaces any estimate since then.
+pub fn Account.set_estimate(edit self, estimate: Loads, opening: Account) {
+  require @delivered + @cut <= estimate, opening.delivered == @delivered
 
-  claim @is_resized(old self, estimate, debts)
+  claim @is_resized(old self, estimate, opening)
 
-  left = estimate - @delivered
-  stoppage = min(debts.stoppage, left)
-  field = min(debts.field, left - stoppage)
-  @owed = Missed { stoppage, field, choice: min(debts.choice, left - stoppage - field) }
+  // However the estimates swing, no count of loads passes its limit.
+  claim never panics
+
+  kept = opening.owed.most_urgent(estimate - @delivered)
+  brought_back = opening.dropped.most_urgent(max(estimate - opening.estimate, 0))
+  @owed = kept.plus(brought_back)
+  @dropped = opening.dropped.minus(brought_back).plus(opening.owed.minus(kept))
   @estimate = estimate
 }
 
-// A debt is only written off when there's no cane left to deliver for it, and the least urgent goes
-// first.
-pub spec fn Account.is_resized(self, before: Account, estimate: Loads, debts: Missed) -> Bool {
+// A smaller crop only drops an owed load when there's no cane left for it, and the least urgent
+// goes first. Each load that a larger one adds brings back a dropped one, the most urgent first.
+pub spec fn Account.is_resized(self, before: Account, estimate: Loads, opening: Account) -> Bool {
+  (owed, dropped, added) = (opening.owed, opening.dropped, estimate - opening.estimate)
   @estimate == estimate
     and @delivered == before.delivered
     and @cut == before.cut
-    and @owed.stoppage == min(debts.stoppage, @left())
-    and @owed.stoppage + @owed.field == min(debts.stoppage + debts.field, @left())
-    and @owed.total() == min(debts.total(), @left())
+    and @has_same_debts(opening)
+    and if added <= 0 {
+      @owed.stoppage == min(owed.stoppage, @left())
+        and @owed.stoppage + @owed.field == min(owed.stoppage + owed.field, @left())
+        and @owed.total() == min(owed.total(), @left())
+    } else {
+      @dropped.stoppage == max(dropped.stoppage - added, 0)
+        and @dropped.stoppage + @dropped.field == max(dropped.stoppage + dropped.field - added, 0)
+        and @dropped.total() == max(dropped.total() - added, 0)
+    }
 }
 
 // Whether both have the same loads to make up for each cause, counting those that are dropped.
@@ -114,12 +154,7 @@ pub fn Account.settle(edit self, allotted: Loads, missed: Missed) {
 
   restored = @catch_up(allotted)
   arrived = allotted - missed.total()
-  @owed = Missed {
-    stoppage: @owed.stoppage - restored.stoppage + missed.stoppage,
-    field: @owed.field - restored.field + missed.field,
-    choice: @owed.choice - restored.choice + missed.choice,
-  }
-
+  @owed = @owed.minus(restored).plus(missed)
   @delivered += arrived
   @cut = max(@cut - arrived, 0)
 }

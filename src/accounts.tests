@@ -35,11 +35,36 @@ test "cut cane is delivered first, and stays cut until it is" {
 test "a smaller estimate loses ordinary loads first, and a stoppage's last" {
   var account = Account.new(10)
   account.settle(4, Missed { stoppage: 1, field: 1, choice: 1 })
-  debts = account.owed
-  account.set_estimate(4, debts)
+  opening = account
+  account.set_estimate(4, opening)
   expect account.queue() == [:stoppage, :field, :choice]
-  account.set_estimate(3, debts)
+  account.set_estimate(3, opening)
   expect account.queue() == [:stoppage, :field]
-  account.set_estimate(2, debts)
+  account.set_estimate(2, opening)
   expect account.queue() == [:stoppage]
+}
+
+// Each call stands for another day.
+fn Account.revise(edit self, estimate: Loads) { @set_estimate(estimate, self) }
+
+test "a dropped load takes no owed load's place, however urgent it is" {
+  var account = Account.new(10)
+  account.settle(5, Missed { stoppage: 5 })
+  account.revise(2)
+  account.settle(2, Missed { choice: 2 })
+  account.revise(2)
+  expect account.queue() == [:choice, :choice]
+  account.revise(6)
+  expect account.queue() == [:stoppage, :stoppage, :stoppage, :ordinary, :choice, :choice]
+}
+
+test "a load that has come back is remembered again if it's dropped again, and only once" {
+  var account = Account.new(most_loads)
+  account.settle(most_loads, Missed { field: most_loads })
+  for _ in 0..3 {
+    account.revise(0)
+    expect (account.owed, account.dropped) == (Missed {}, Missed { field: most_loads })
+    account.revise(most_loads)
+    expect (account.owed, account.dropped) == (Missed { field: most_loads }, Missed {})
+  }
 }

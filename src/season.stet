@@ -45,8 +45,8 @@ pub type Season {
   pub readonly members: List<Member>,
   tonnes_per_load: LoadWeight,
   groups: List<Group>,
-  group_capacities: List<Loads>,  // today's
-  opening_debts: List<Missed>,    // what each member was owed before today's notices
+  group_capacities: List<Loads>,    // today's
+  opening_accounts: List<Account>,  // each member's, before today's notices
   grower_names: Names,
   group_names: Names,
 }
@@ -57,8 +57,13 @@ pub type Season {
   claim every at, member in @members { @grower_names.find(member.name) == at }
   claim every at, group in @groups { @group_names.find(group.name) == at }
   claim @group_capacities.size == @groups.size
-  claim @opening_debts.size == @members.size
   claim every member in @members { member.group < @groups.size }
+
+  // Going back to the day's opening account loses no delivery, and no load that was missed.
+  claim @opening_accounts.size == @members.size and every at, member in @members {
+    member.account.delivered == @opening_accounts[at].delivered
+      and member.account.has_same_debts(@opening_accounts[at])
+  }
 
 pub fn Season.new(mill: Mill) -> Season fails CalendarError | NameError {
   // Every grower starts in their own group, with their whole crop still to deliver.
@@ -95,7 +100,7 @@ pub fn Season.new(mill: Mill) -> Season fails CalendarError | NameError {
     days: calendar.crushing_days(mill.capacity, mill.sweetness),
     grower_names: Names.new(:grower, members.map(member => member.name)),
     group_names: Names.new(:group, mill.groups.map(group => group.name)),
-    opening_debts: debts_of(members),
+    opening_accounts: accounts_of(members),
     members,
     tonnes_per_load: mill.tonnes_per_load,
     groups: mill.groups,
@@ -105,7 +110,7 @@ pub fn Season.new(mill: Mill) -> Season fails CalendarError | NameError {
 
 fn usual_capacities(groups: [Group]) -> List<Loads> { groups.map(group => group.capacity) }
 
-fn debts_of(members: [Member]) -> List<Missed> { members.map(member => member.account.owed) }
+fn accounts_of(members: [Member]) -> List<Account> { members.map(member => member.account) }
 
 spec fn Member.is_new_in(self, groups: [Group]) -> Bool {
   @group < groups.size
@@ -115,12 +120,12 @@ spec fn Member.is_new_in(self, groups: [Group]) -> Bool {
     and @tally == Tally {}
 }
 
-// How a day opens: the groups have their usual capacities, and no debt has yet been written off.
+// How a day opens: the groups have their usual capacities, and no notice has changed an account.
 spec fn Season.has_just_opened(self) -> Bool {
   @group_capacities.size == @groups.size
     and (every at, group in @groups { @group_capacities[at] == group.capacity })
-    and @opening_debts.size == @members.size
-    and every at, member in @members { @opening_debts[at] == member.account.owed }
+    and @opening_accounts.size == @members.size
+    and every at, member in @members { @opening_accounts[at] == member.account }
 }
 
 // The first day that hasn't been closed, or none once the season is over.
@@ -148,7 +153,12 @@ pub fn Season.note(edit self, notice: Notice) fails NameError | NoticeError | Se
         and every at, member in @members {
           if before.grower_names.find(news.grower) == at {
             member == Member { ..before.members[at], account: member.account }
-              and is_noted(before.members[at].account, member.account, notice, @opening_debts[at])
+              and is_noted(
+                before.members[at].account,
+                member.account,
+                notice,
+                @opening_accounts[at],
+              )
           } else {
             member == before.members[at]
           }
@@ -179,9 +189,7 @@ pub fn Season.note(edit self, notice: Notice) fails NameError | NoticeError | Se
       edit account = @members[at].account
       least = account.delivered + account.cut
       if loads < least { fail NoticeError.estimate_too_low(grower, least) }
-
-      // An earlier estimate today may have written off debts that this one has cane for.
-      account.set_estimate(loads, @opening_debts[at])
+      account.set_estimate(loads, @opening_accounts[at])
     }
     :mill_capacity(mill) => @days[@days_closed].capacity = mill.loads
     :group_capacity(group) => @group_capacities[@group_names.position(group.group)] = group.loads
@@ -204,13 +212,14 @@ spec fn Season.account_of(self, grower: Text) -> Account? {
   @members.get(try @grower_names.find(grower))?.account
 }
 
-spec fn is_noted(before: Account, after: Account, notice: Notice, opening_debts: Missed) -> Bool {
+spec fn is_noted(before: Account, after: Account, notice: Notice, opening: Account) -> Bool {
   match notice {
     :cut(news) => after.cut == news.loads
       and after.estimate == before.estimate
       and after.delivered == before.delivered
       and after.owed == before.owed
-    :estimate(news) => after.is_resized(before, news.loads, opening_debts)
+      and after.dropped == before.dropped
+    :estimate(news) => after.is_resized(before, news.loads, opening)
     else => after == before
   }
 }
@@ -327,7 +336,7 @@ pub fn Season.close_day(edit self, setbacks: [Setback] = []) -> DayReport
         days_closed: @days_closed,
         members: @members,
         group_capacities: @group_capacities,
-        opening_debts: @opening_debts,
+        opening_accounts: @opening_accounts,
       })
   }
 
@@ -356,7 +365,7 @@ pub fn Season.close_day(edit self, setbacks: [Setback] = []) -> DayReport
 
   @days_closed += 1
   @group_capacities = usual_capacities(@groups)
-  @opening_debts = debts_of(@members)
+  @opening_accounts = accounts_of(@members)
   proof idle_growers_add_nothing(due)
   DayReport { day, deliveries }
 }
