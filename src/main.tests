@@ -234,3 +234,16 @@ test "a morning's last estimate brings back only as many loads as it adds" with 
     "2027-07-03,River,Bob,7,0,0,0,0,7",
   ])
 }
+
+const stopped_json = `[{"date": "2027-07-01", "setbacks": [{"type": "mill_stoppage"}]}]`
+
+test "a second diary is refused, and doesn't replace the first" with scenarios {
+  with_tool(() => {
+    write_file("mill", river_mill())
+    write_file("first", stopped_json)
+    write_file("second", `[{"date": "2027-07-03", "setbacks": [{"type": "rain"}]}]`)
+    result = run_command("allotments mill --diary first --diary second --csv")
+    expect (result.exit_code, result.stdout) == (2, "")
+    expect result.stderr.contains("--diary")
+  })
+}
