@@ -247,3 +247,45 @@ test "a second diary is refused, and doesn't replace the first" with scenarios {
     expect result.stderr.contains("--diary")
   })
 }
+
+// One use of --diary. Its place is before the command, before the mill's file, or after that.
+data DiaryOption { place: Place, is_joined: Bool, is_stopped: Bool }
+
+type Place = Int where 0 <= it <= 2
+type DiaryOptions = List<DiaryOption> where it.size <= 4
+
+fn DiaryOption.file(self) -> Str {
+  if @is_stopped { "stopped" } else { "diary" }
+}
+
+test "however diaries are named, one is followed and more are refused" (
+  is_timing: Bool,
+  named: DiaryOptions,
+) with scenarios {
+  command = if is_timing { "timing" } else { "allotments" }
+  var words: List<Text> = []
+  for place, word in [command, "mill", "--csv"] {
+    for option in named.filter(option => option.place == place) {
+      words.push("--diary{if option.is_joined { "=" } else { " " }}{option.file()}")
+    }
+
+    words.push(word)
+  }
+
+  with_tool(() => {
+    write_file("stopped", stopped_json)
+    result = run_command(words.join(" "))
+    without = run_command("{command} mill --csv")
+    match named[..] {
+      [] => expect result == without
+      [only] => {
+        expect result == run_command("{command} mill --csv --diary {only.file()}")
+        expect result.exit_code == 0 and result.stdout != without.stdout
+      }
+      else => {
+        expect (result.exit_code, result.stdout) == (2, "")
+        expect result.stderr.contains("--diary")
+      }
+    }
+  })
+}
