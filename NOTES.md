@@ -38,6 +38,7 @@
 8. No estimate forgets a load that I'm owed, or changes its cause. One that's dropped comes back
    before any ordinary load is added.
 9. No estimate makes me owed a load that I never missed, or more loads than I have left.
+10. A diary that I name is never silently ignored.
 
 ## Other rules that a user would notice
 - The mill is filled from the first day, so spare capacity ends the season early. If there's too
@@ -67,6 +68,7 @@
   In both, a tie goes to the even figure.
 - Names ignore case and spaces at either end. No two growers, and no two groups, may share one.
 - With `--date` or `--through`, later diary entries are checked only for their form and their dates.
-- If `--diary` is given twice, only the last file is read.
+- `--diary` is refused if it's given more than once, even for the same file. Of any other option
+  that's repeated, the last counts.
 - In CSV, a name that a spreadsheet would run as a formula has a ' put before it.
 - To keep the arithmetic exact, a count of loads is at most a billion, and a load 1,000 tonnes.

@@ -46,7 +46,7 @@ more that is than the same loads would have held at the mill's average.
 
 Both reports cover the whole season, unless `allotments` is given `--date` or `timing` is given
 `--through`. `--csv` prints CSV. The command exits with 1 for a mistake in a file, 2 for a wrong
-option or a file that can't be read, and 3 if output was lost.
+option, a second `--diary` or a file that can't be read, and 3 if output was lost.
 
 **The mill's file** ([example](example/mill.json)) has the weight of a truckload, periods of daily
 capacity, points on the sweetness curve, and the groups with their growers. Capacities and estimates

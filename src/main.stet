@@ -11,10 +11,13 @@ import ./season { Mill, Season }
 
 // Shares a sugar mill's daily crushing capacity among its growers.
 data Options {
-  diary: cli.File?,  // what has happened so far, as JSON
-  csv: Bool,         // print CSV
+  diary: AtMostOneFile,  // what has happened so far, as JSON
+  csv: Bool,             // print CSV
   command: Command,
 }
+
+// This is a list because an optional would keep only the last file that was named.
+type AtMostOneFile = List<cli.File> where it.size <= 1, "can only be given once"
 
 type Command =
   | allotments(mill: cli.File, Allotments)  // list each day's truckloads
@@ -50,7 +53,12 @@ fn run(options: Options) {
   }
 
   mill = read_json<Mill>(mill_file, "mill")
-  entries = if options.diary is some(file) { read_json<List<Entry>>(file, "diary") } else { [] }
+  entries = if options.diary.first() is some(file) {
+    read_json<List<Entry>>(file, "diary")
+  } else {
+    []
+  }
+
   var season = Season.new(mill) catch e { fail bad_data("mill: {e}") }
   if last_day is some(date) and not season.is_open_on(date) {
     fail bad_usage("{date} isn't a day of the season")
@@ -83,8 +91,18 @@ fn warn_of_cane_left(season: Season) {
   }
 }
 
+// cli's own help says that every list can be repeated, which isn't true of --diary.
+fn print_help(lines: [LogLine]) {
+  for line in lines { Console.print("{line}".replace(" (can be repeated)", "")) }
+}
+
 fn main() -> u8 {
-  options = cli.read<Options>("cane-shares") catch e { return cli.report(e) }
+  options = cli.read<Options>("cane-shares", prints_help: false) catch e {
+    if e.reason is not :help { return cli.report(e) }
+    print_help(e.help)
+    return 0
+  }
+
   run(options) catch failure {
     return io.report(failure.exit_code, "cane-shares: {system.unquoted_line(failure.message)}")
   }

@@ -289,3 +289,18 @@ test "however diaries are named, one is followed and more are refused" (
     }
   })
 }
+
+test "of any other option that's repeated, the last counts" with scenarios {
+  with_tool(() => {
+    expect run_command("allotments mill --csv --csv --date 2027-07-02 --date 2027-07-01")
+      == run_command("allotments mill --csv --date 2027-07-01")
+  })
+}
+
+test "the help doesn't offer a second diary" with scenarios {
+  with_tool(() => {
+    result = run_command(each("--help", "timing -h", "help allotments"))
+    expect result.exit_code == 0
+    expect result.stdout.contains("what has happened so far, as JSON\n")
+  })
+}
