@@ -1,3 +1,4 @@
+import ./notices { GroupLoads, GrowerLoads, MillLoads }
 import ./samples { july, small_mill }
 
 fn deliveries(diary: Str, through: Date? = none) -> List<List<Int>> {
@@ -25,6 +26,34 @@ test "a later notice replaces an earlier one, in the same entry or another" {
   between = each(", ", `]}, {"date": "2027-07-01", "notices": [`)
   diary = `[{"date": "2027-07-01", "notices": [` + first + between + second + "]}]"
   expect deliveries(diary, july(1)) == [[1, 1, 2]]
+}
+
+type Subject = cut_cane | crop | mill_capacity | group_capacity
+type Figure = Int where 0 <= it <= 12
+
+fn notice_on(subject: Subject, loads: Figure) -> Notice {
+  match subject {
+    :cut_cane => :cut(GrowerLoads { grower: "Bob", loads })
+    :crop => :estimate(GrowerLoads { grower: "Ann", loads })
+    :mill_capacity => :mill_capacity(MillLoads { loads })
+    :group_capacity => :group_capacity(GroupLoads { group: "South", loads })
+  }
+}
+
+test "the notices of every entry for a date count, in order" (news: List<List<(Subject, Figure)>>) {
+  entries = news.map(items => Entry {
+    date: july(1),
+    notices: items.map(((subject, loads)) => notice_on(subject, loads)),
+  })
+
+  var by_hand = Season.new(small_mill())
+  for entry in entries {
+    for notice in entry.notices { by_hand.note(notice) }
+  }
+
+  var season = Season.new(small_mill())
+  expect replay(edit season, entries, july(1)) == [by_hand.close_day()]
+  expect season == by_hand
 }
 
 test "the setbacks of every entry for a date count" {

@@ -304,3 +304,15 @@ test "the help doesn't offer a second diary" with scenarios {
     expect result.stdout.contains("what has happened so far, as JSON\n")
   })
 }
+
+test "cut cane in one entry still goes first when the next changes the capacity" with scenarios {
+  entries = """
+    [\{"date": "2027-07-01", "notices": [
+       \{"type": "cut", "grower": "Bob", "loads": 4}, \{"type": "mill_capacity", "loads": 2}]},
+     \{"date": "2027-07-01", "notices": [\{"type": "mill_capacity", "loads": 6}]}]
+    """
+  expect_allotments(river_mill(), entries, "--csv --date 2027-07-01", [
+    "2027-07-01,River,Ann,2,0,0,0,0,2",
+    "2027-07-01,River,Bob,4,4,0,0,0,4",
+  ])
+}
