@@ -316,3 +316,25 @@ test "cut cane in one entry still goes first when the next changes the capacity"
     "2027-07-01,River,Bob,4,4,0,0,0,4",
   ])
 }
+
+test "the command warns of any cane that's left, even one load" with scenarios {
+  (left, warning) =
+    each((0, ""), (1, "cane-shares: the season ends with 1 load undelivered\n"), (2, two_left))
+
+  with_tool(() => {
+    write_file("mill", river_mill(days: 2, ann: 10, bob: 10 + left))
+    expect run_command("allotments mill").stderr == warning
+    expect run_command("timing mill").stderr == warning
+  })
+}
+
+test "a season that ends one load short still gives its report" with scenarios {
+  with_tool(() => {
+    write_file("mill", river_mill(days: 2, ann: 11, bob: 10))
+    expect run_command("timing mill --csv") == CommandResult {
+      stdout: "group,grower,delivered,left,sweetness,sugar,gain\n"
+        + "River,Ann,10,1,12.00,28.800,0.000\nRiver,Bob,10,0,12.00,28.800,0.000\n",
+      stderr: "cane-shares: the season ends with 1 load undelivered\n",
+    }
+  })
+}
