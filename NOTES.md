@@ -1,29 +1,7 @@
 # Notes
 
 ## Open questions about the spec
-- **Which wins, cut cane or a mill stoppage?** Cane that's cut goes first even if its grower missed
-  a delivery by choice, and another is owed standing cane from a stoppage, because cut cane spoils.
-  Among cut cane, and among standing cane, the stoppage goes first.
-- **Can a grower jump the queue by cutting early?** Yes, since the spec gives all cut cane priority.
-  Those loads count as progress, so the grower then waits for the others to draw level.
-- **How soon is a load that was missed by choice restored?** After everyone's ordinary loads, so
-  usually at the end of the season. Any sooner, and a grower could skip the poor weeks and be made
-  up in the sweet ones at the neighbors' cost.
-- **Where do rain and breakdowns rank?** After a mill stoppage, and before ordinary loads.
-- **What is a gain from timing measured against?** The same number of loads at the average sweetness
-  of all that the mill crushed. The spec gives no price, so it's in tonnes of sugar.
-- **What does it cost to skip cut cane?** Each skipped turn sends one of the grower's loads to the
-  back of their queue, and the cut cane keeps its place at the front. So skipping the same 8 cut
-  loads twice shows as 16 missed by choice, and they rank with others' ordinary cut cane meanwhile.
-  They could be counted once, and go last among cut cane, but skipping again would then be free.
-- **Does a stoppage wipe out an earlier choice?** Yes. A skipped load that comes up again and is lost
-  to a stoppage ranks with any other stoppage. It could stay a choice instead.
-- **Should shares look ahead?** They look only at today. So a mill with spare capacity may finish
-  before the sweetest weeks, and a group that will be short of capacity later isn't sent ahead, even
-  if that leaves cane in the field. Planning ahead would stop growers from advancing together.
-- **Should others get the room that a setback frees?** They don't that day, so the mill runs short.
-  It gets worse over several days of rain, as the wet group is allotted more to catch up. Room that
-  a `group_capacity` notice frees does go to others, so use one once the trouble is known.
+None.
 
 ## Rules that must always hold
 1. Neither the mill nor a harvesting group is allotted more truckloads in a day than it can handle.
@@ -41,12 +19,29 @@
 10. A diary that I name is never silently ignored.
 
 ## Other rules that a user would notice
-- The mill is filled from the first day, so spare capacity ends the season early. If there's too
-  little, the cane that's left shows in the timing report, and the command warns of it.
+- Cut cane outranks standing cane that's owed from a stoppage, even if its grower missed a delivery
+  by choice, because cut cane spoils.
+- A grower who cuts early goes ahead. Those loads count as progress, so the grower then waits for
+  the others to draw level.
+- Loads lost to rain or a breakdown rank after a stoppage. Those missed by choice rank after
+  everyone's ordinary loads, so they usually come at the end of the season.
+- Each skipped turn counts, even for the same cut cane. It sends one of the grower's loads to the
+  back of their queue, and the cut cane keeps its place at the front. So skipping the same 8 cut
+  loads twice shows as 16 missed by choice.
+- A gain is in tonnes of sugar, against the same number of loads at the average sweetness of all
+  that the mill crushed.
+- Shares look only at today. A group that will be short of capacity later isn't sent ahead, even if
+  that leaves cane in the field.
+- Room that a setback frees isn't handed out that day, so the mill runs short. Room that a
+  `group_capacity` notice frees does go to others.
+- The mill is filled from the first day, so spare capacity ends the season early, perhaps before the
+  sweetest weeks. If there's too little, the cane that's left shows in the timing report, and the
+  command warns of it.
 - Cut cane counts against its group's capacity, like any other load.
 - Progress is measured at the middle of a load, and a tie goes to the grower who is listed first.
 - Loads missed by choice count as progress until they come up again, so skipping earns no turns.
-- An owed load that's allotted and missed again is owed once, under the latest cause.
+- An owed load that's allotted and missed again is owed once, under the latest cause. So a skipped
+  load that's then lost to a stoppage ranks with any other stoppage.
 - A load is lost at the first step that fails it: the grower's own `missed`, then the group, then the
   mill. The capacity that a setback leaves is shared by the usual order, among the loads allotted.
 - Only allotted loads can be owed, so a stoppage that's announced by a notice leaves no debt.

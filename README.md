@@ -71,6 +71,12 @@ changes in the diary and leave the mill's file alone.
 | `rain` | `group`, `capacity` | The same, and for each group if none is named |
 | `missed` | `grower`, `loads`, `cause` | One grower's loads, missed by `mill_stoppage`, `rain`, `breakdown` or `choice` |
 
+**Trouble that's known by morning belongs in a `group_capacity` notice,** which gives the room to
+others. Room that a setback frees isn't handed out that day, and the group is allotted more the next
+day to catch up, so several days of it can cost a mill dearly. In the example mill, `rain` setbacks
+on River from July 11 to 14 leave it crushing 19, 10, 10 and 10 loads of 40. With notices that set
+River's capacity to 0, Ridge sends 28 on each of those days.
+
 ## The library
 
 In your own project, run `stet add FOLDER mill/cane_shares` with this folder, and then write

@@ -1,5 +1,6 @@
 import ./notices { GroupLoads, GrowerLoads, MillLoads }
 import ./samples { july, small_mill }
+import ./season { Mill }
 
 fn deliveries(diary: Str, through: Date? = none) -> List<List<Int>> {
   var season = Season.new(small_mill())
@@ -95,4 +96,20 @@ test "a refused entry doesn't shut the mill" {
   expect replay(edit season, json.decode_strict<List<Entry>>(diary)) fails BadEntry { .. }
   expect season.today()?.date == july(2)
   expect season.allotments().map(allotment => allotment.loads) == [2, 3, 5]
+}
+
+const example_mill: [u8] = embed "../example/mill.json"
+
+test "a notice gives a wet group's room to others and a setback doesn't, as README.md says" {
+  (news, crushed) = each(
+    (`"setbacks": [{"type": "rain", "group": "River"}]`, [19, 10, 10, 10]),
+    (`"notices": [{"type": "group_capacity", "group": "River", "loads": 0}]`, [28, 28, 28, 28]),
+  )
+
+  entries =
+    [11, 12, 13, 14].map(day => json.decode_strict<Entry>("\{\"date\": \"{july(day)}\", {news}}"))
+
+  var season = Season.new(json.decode_strict<Mill>(example_mill))
+  wet_days = replay(edit season, entries, july(14))[10..]
+  expect wet_days.map(day => day.deliveries.sum(delivery => Int(delivery.loads()))) == crushed
 }
