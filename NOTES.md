@@ -9,7 +9,8 @@ None.
 3. What I lost to a mill stoppage is restored before what anyone missed by choice, unless their cane
    is cut and mine is standing. With the same exception, the whole order is a stoppage, rain or a
    breakdown, ordinary loads, and then choice.
-4. Among loads of equal priority, the next goes to whoever is least far through their crop.
+4. Among loads of equal priority, the next goes to whoever is least far through their crop. For its
+   round loads, a group in rounds competes as one grower, and its route says whose they are.
 5. None of the mill's capacity goes unallotted while I have cane and my group has room.
 6. No load of mine is forgotten or counted twice, and I'm never allotted more than I have left.
 7. What some growers gain from timing is exactly what the others lose.
@@ -17,6 +18,9 @@ None.
    before any ordinary load is added.
 9. No estimate makes me owed a load that I never missed, or more loads than I have left.
 10. A diary that I name is never silently ignored.
+11. Once my visit starts, nobody else in my group gets a round load until my part is finished.
+12. No round load takes me past my part for that round.
+13. A mill with no rounds is shared by each grower's own progress alone.
 
 ## Other rules that a user would notice
 - Cut cane outranks standing cane that's owed from a stoppage, even if its grower missed a delivery
@@ -55,6 +59,18 @@ None.
   and then choice. Only the rest are ordinary. One that has come back is no longer remembered, unless
   it's dropped again.
 - Loads that are still owed keep their cause, so restating an estimate changes nothing.
+- The harvester moves only when a round load is allotted. So if it finished my part with the day's
+  last load, and my estimate goes up before its next, my visit goes on.
+- A load that's both cut and owed counts once toward a part. Loads that an estimate dropped don't
+  count. Cut cane that's skipped by choice counts, and so does the load that it sends to the back.
+- A smaller `cut` notice can leave a part unfinished again. Like a larger estimate, that waits for the
+  farm's next visit, unless the harvester is still there.
+- In a group in rounds, cut cane and owed loads go by the grower's own progress, and make no visit.
+- A grower's `missed` loads are the last of their allotment. The group's other round loads keep their
+  places in the morning's order, and don't move up.
+- The farm at the end of a round is also the first of the next, and each round there is its own visit.
+- The limit on a group in rounds applies after each notice. To move loads between growers at the
+  limit, give the smaller estimate first.
 - Estimates are trusted, since the mill supplies them.
 - A day's notices apply in the order given, and a later one replaces an earlier one on the same thing.
 - The mill is shut between periods of capacity. Periods can't overlap.
