@@ -4,7 +4,7 @@
 // the front of that queue, and so is any cane that's already cut.
 
 // This limit keeps exact comparisons of progress within 64 bits.
-const most_loads = 1_000_000_000
+pub const most_loads = 1_000_000_000
 
 // Whole truckloads.
 pub type Loads = Int where 0 <= it <= most_loads
@@ -73,6 +73,19 @@ pub fn Account.priority(self, ahead: Loads) -> Priority {
   if ahead < @owed.stoppage { return :stoppage }
   if ahead < @owed.stoppage + @owed.field { return :field }
   if ahead < @left() - @owed.choice { :ordinary } else { :choice }
+}
+
+// Whether that load is ordinary and still standing. In a group in rounds, those are the round
+// loads.
+pub fn Account.is_round_load(self, ahead: Loads) -> Bool {
+  ahead >= @cut and @priority(ahead) is :ordinary
+}
+
+// The loads that count toward a part, once the first `allotted` in the queue are allotted. That's
+// the whole crop, except for the round loads that remain.
+pub fn Account.done(self, allotted: Loads = 0) -> Loads {
+  front = max(allotted, max(@cut, @owed.stoppage + @owed.field))
+  min(@delivered + front + @owed.choice, @estimate)
 }
 
 // How many of the first `loads` in the queue make up for missed ones.

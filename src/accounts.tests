@@ -68,3 +68,15 @@ test "a load that has come back is remembered again if it's dropped again, and o
     expect (account.owed, account.dropped) == (Missed { field: most_loads }, Missed {})
   }
 }
+
+test "all of a crop counts as done, except the round loads that aren't allotted" {
+  var account = Account.new(10)
+  account.settle(4, Missed { stoppage: 1, field: 1, choice: 1 })
+  cut = each(0..=9)
+  account.set_cut(cut)
+  round_loads = List.filled_by(9, ahead => account.is_round_load(ahead))
+  expect round_loads == List.filled_by(9, ahead => max(cut, 2) <= ahead < 8)
+  for allotted in 0..=9 {
+    expect account.done(allotted) == 10 - round_loads[allotted..].count(is_one => is_one)
+  }
+}

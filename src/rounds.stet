@@ -1,0 +1,55 @@
+// Where a group's harvester goes, when it cuts part of one farm and then moves to the next.
+import ./accounts { Account, Loads }
+
+// How many times the harvester is meant to come to each farm.
+pub type Rounds = Int where 1 <= it <= 100
+
+// Rounds are numbered from 1, and go on past the last for as long as there's cane.
+pub type Round = Int where it >= 1
+
+// How many loads a grower has done when their part for that round is finished.
+fn part(estimate: Loads, round: Round, rounds: Rounds) -> Loads {
+  (estimate * min(round, rounds)).ceil_div(rounds)
+}
+
+// A place on the route. `farm` is a position in the group.
+pub data Stop { round: Round, farm: Size }
+
+// Odd rounds take the farms in the order listed, and even ones come back in reverse.
+fn Stop.next(self, farms: Size) -> Stop {
+  farm = if @round % 2 == 1 { @farm + 1 } else { @farm - 1 }
+  if 0 <= farm < farms {
+    Stop { round: @round, farm }
+  } else {
+    Stop { round: @round + 1, farm: @farm }
+  }
+}
+
+// A day's round loads at one stop, which take the grower from `from` loads done to `until`.
+// Meanwhile the group's other growers have done `others` among them.
+pub data Stint { stop: Stop, from: Loads, until: Loads, others: Loads }
+
+// The stints that make up the next `room` round loads, or all that remain, for a harvester that's
+// at `start`.
+pub fn route(farms: [Account], rounds: Rounds, start: Stop, room: Loads) -> List<Stint> {
+  var done = farms.map(farm => farm.done())
+  var all_done = done.sum(loads => Int(loads))
+  goal = min(all_done + room, crop_of(farms))
+  var stints = List<Stint>(), stop = start
+  while all_done < goal {
+    from = done[stop.farm]
+    until = min(part(farms[stop.farm].estimate, stop.round, rounds), from + goal - all_done)
+    if from < until {
+      stints.push(Stint { stop, from, until, others: all_done - from })
+      done[stop.farm] = until
+      all_done += until - from
+    }
+
+    stop = stop.next(farms.size)
+  }
+
+  stints
+}
+
+// All of a group's estimates.
+pub fn crop_of(farms: [Account]) -> Int { farms.sum(farm => Int(farm.estimate)) }
