@@ -9,6 +9,7 @@ import ./src/calendar
 import ./src/diary
 import ./src/names
 import ./src/notices
+import ./src/rounds
 import ./src/season
 import ./src/setbacks
 import ./src/sharing
@@ -47,6 +48,7 @@ pub type Cause = setbacks.Cause
 pub type CrushingDay = calendar.CrushingDay
 pub type Capacity = sharing.Capacity
 pub type Request = sharing.Request
+pub type Schedule = rounds.Schedule
 pub type Member = season.Member
 pub type Account = accounts.Account
 pub type Priority = accounts.Priority

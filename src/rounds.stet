@@ -53,3 +53,20 @@ pub fn route(farms: [Account], rounds: Rounds, start: Stop, room: Loads) -> List
 
 // All of a group's estimates.
 pub fn crop_of(farms: [Account]) -> Int { farms.sum(farm => Int(farm.estimate)) }
+
+// Where one grower's round loads come among their group's, today. `crop` is the whole group's.
+pub type Schedule { pub readonly crop: Loads, stints: List<Stint> = [] }
+
+// Divides a route among its farms.
+pub fn schedules(farms: [Account], stints: [Stint]) -> List<Schedule> {
+  var all = List.filled(farms.size, Schedule { crop: crop_of(farms) })
+  for stint in stints { all[stint.stop.farm].stints.push(stint) }
+  all
+}
+
+// How many loads the group has done when the harvester comes to the round load that follows this
+// grower's first `done`. One that it can't reach today comes after them all.
+internal fn Schedule.place(self, done: Loads) -> Int {
+  at = @stints.partition_point(stint => stint.until <= done)
+  if @stints.get(at) is some(stint) { stint.others + done } else { @crop }
+}

@@ -3,7 +3,6 @@ import json { Json }
 import ./accounts { Loads, Missed, Priority }
 import ./names { Names }
 import ./sharing { Capacity, Request, group_total }
-import ./turns { turn }
 
 pub type Setback = mill_stoppage(Stoppage) | rain(Rain) | breakdown(Breakdown) | missed(Shortfall)
 
@@ -128,6 +127,7 @@ pub fn missed_loads(
     invariant every at, request in allotted {
       coming[at].group == request.group
         and coming[at].account == request.account
+        and coming[at].schedule == request.schedule
         and coming[at].ready + missed[at].total() == request.ready
     }
 
@@ -261,8 +261,8 @@ fn haul_and_crush(
 // Whether all of `other`'s loads that got through had their turn before the next of `loser`'s.
 spec fn went_in_turn(requests: [Request], through: [Int], other: Size, loser: Size) -> Bool {
   through[other] == 0
-    or turn(requests[other].account, other, through[other] - 1)
-      <= turn(requests[loser].account, loser, through[loser])
+    or requests[other].turn(other, through[other] - 1)
+      <= requests[loser].turn(loser, through[loser])
 }
 
 // The loads that each grower delivered.

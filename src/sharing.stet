@@ -1,12 +1,21 @@
 // Shares out one day's capacity, a truckload at a time.
 import ./accounts { Account, Loads }
-import ./turns { Line, Turn, turn }
+import ./rounds { Schedule }
+import ./turns { Line, Turn }
 
 // The most truckloads that the mill, and each harvesting group, can handle in the day.
 pub data Capacity { mill: Loads, groups: List<Loads> }
 
-// One grower's call on the day's capacity, for the first `ready` loads of their queue.
-pub data Request { group: Size, account: Account, ready: Loads } where ready <= account.left()
+// One grower's call on the day's capacity, for the first `ready` loads of their queue. It has a
+// schedule if their group is in rounds.
+pub data Request { group: Size, account: Account, ready: Loads, schedule: Schedule? = none }
+  where ready <= account.left()
+
+internal fn Request.turn(self, grower: Size, ahead: Loads) -> Turn {
+  require ahead < @account.left()
+
+  turns.turn(@account, @schedule, grower, ahead)
+}
 
 // Returns each request's loads. Every load goes to whoever's turn is next, among the growers whose
 // group still has room.
@@ -27,8 +36,7 @@ pub fn allot(requests: [Request], capacity: Capacity) -> List<Loads> {
   claim every waiter, request in requests {
     every served, other in requests {
       if is_passed_over(requests, capacity, result, waiter, served) {
-        turn(other.account, served, result[served] - 1)
-          <= turn(request.account, waiter, result[waiter])
+        other.turn(served, result[served] - 1) <= request.turn(waiter, result[waiter])
       }
     }
   }
@@ -41,7 +49,7 @@ pub fn allot(requests: [Request], capacity: Capacity) -> List<Loads> {
       line.has(waiting) == (waiting.grower < grower and is_next(requests, allotted, waiting))
     }
 
-    if request.ready > 0 { line.join(turn(request.account, grower, 0)) }
+    if request.ready > 0 { line.join(request.turn(grower, 0)) }
   }
 
   while mill_room > 0 {
@@ -57,7 +65,7 @@ pub fn allot(requests: [Request], capacity: Capacity) -> List<Loads> {
 
     invariant every grower, request in requests {
       if allotted[grower] < request.ready and group_room[request.group] > 0 {
-        line.has(turn(request.account, grower, allotted[grower]))
+        line.has(request.turn(grower, allotted[grower]))
       }
     }
 
@@ -66,8 +74,7 @@ pub fn allot(requests: [Request], capacity: Capacity) -> List<Loads> {
         if allotted[waiter] < request.ready
             and allotted[served] > 0
             and (request.group == other.group or group_room[request.group] > 0) {
-          turn(other.account, served, allotted[served] - 1)
-            <= turn(request.account, waiter, allotted[waiter])
+          other.turn(served, allotted[served] - 1) <= request.turn(waiter, allotted[waiter])
         }
       }
     }
@@ -83,8 +90,8 @@ pub fn allot(requests: [Request], capacity: Capacity) -> List<Loads> {
     allotted[grower] += 1
     proof one_more_load(requests, before, allotted, grower)
     if allotted[grower] < request.ready {
-      proof turns.turns_rise(request.account, grower, allotted[grower])
-      line.join(turn(request.account, grower, allotted[grower]))
+      proof turns.turns_rise(request.account, request.schedule, grower, allotted[grower])
+      line.join(request.turn(grower, allotted[grower]))
     }
   }
 
@@ -170,5 +177,5 @@ spec fn is_next(requests: [Request], allotted: [Loads], waiting: Turn) -> Bool {
   grower < requests.size
     and grower < allotted.size
     and allotted[grower] < requests[grower].ready
-    and waiting == turn(requests[grower].account, grower, allotted[grower])
+    and waiting == requests[grower].turn(grower, allotted[grower])
 }

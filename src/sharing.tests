@@ -1,4 +1,5 @@
 import ./accounts { Missed }
+import ./rounds { Rounds, Stop }
 
 // A grower who has had some allotments, and asks for all that's left.
 fn grower(
@@ -70,6 +71,41 @@ test "progress is compared exactly in the largest crops" {
   nearly_done = grower(1_000_000_000, delivered: 999_999_999)
   a_little_behind = grower(999_999_999, delivered: 999_999_998)
   expect share([nearly_done, a_little_behind], 1) == [0, 1]
+}
+
+// The same growers, as a group whose harvester is about to set out.
+fn in_rounds(count: Rounds, requests: [Request]) -> List<Request> {
+  farms = requests.map(request => request.account)
+  schedules = rounds.schedules(farms, rounds.route(farms, count, Stop { round: 1, farm: 0 }, 1_000))
+  List.filled_by(requests.size, at => Request { ..requests[at], schedule: schedules[at] })
+}
+
+test "round loads follow the route" {
+  requests = in_rounds(2, [grower(8), grower(4), grower(5)])
+  expect share(requests, 5) == [4, 1, 0]
+  expect share(requests, 12) == [4, 3, 5]
+}
+
+test "a group in rounds competes as one grower, and a tie goes to whoever is listed first" {
+  group = in_rounds(1, [grower(6), grower(6)])
+  expect share(group + [grower(12)], 15) == [6, 2, 7]
+  expect share([grower(12)] + group, 15) == [8, 6, 1]
+}
+
+test "cut cane and owed loads don't wait for the harvester, and skipped ones still go last" {
+  requests = in_rounds(1, [
+    grower(4, missed: Missed { choice: 1 }),
+    grower(4, missed: Missed { field: 1 }),
+    grower(4, cut: 2),
+  ])
+
+  expect share(requests, 4) == [1, 1, 2]
+  expect share(requests, 11) == [3, 4, 4]
+}
+
+test "a group's progress is compared exactly in the largest crops" {
+  group = in_rounds(1, [grower(999_999_990, delivered: 999_999_990), grower(10, delivered: 9)])
+  expect share(group + [grower(999_999_999, delivered: 999_999_998)], 1) == [0, 0, 1]
 }
 
 type Few = Int where 0 <= it <= 4

@@ -1,5 +1,6 @@
 // The order in which truckloads are taken.
 import ./accounts { Account, Loads }
+import ./rounds { Schedule }
 
 // A load's place in the day's order. The fields are compared in turn, and the lowest goes first.
 pub data Turn { is_standing: Bool, priority: Int, progress: Int, grower: Size }
@@ -10,14 +11,15 @@ pub Turn is Ordered
 // never makes them equal.
 const progress_scale = 1_000_000_000_000_000_000
 
-// The turn of the load that has `ahead` others before it in the grower's queue.
-pub fn turn(account: Account, grower: Size, ahead: Loads) -> Turn {
+// The turn of the load that has `ahead` others before it in the grower's queue. They have a
+// schedule if their group is in rounds.
+pub fn turn(account: Account, schedule: Schedule?, grower: Size, ahead: Loads) -> Turn {
   require ahead < account.left()
 
   Turn {
     is_standing: ahead >= account.cut,
     priority: Int(account.priority(ahead)),
-    progress: progress(account, ahead),
+    progress: progress(account, schedule, ahead),
     grower,
   }
 }
@@ -27,20 +29,29 @@ pub fn turn(account: Account, grower: Size, ahead: Loads) -> Turn {
 //
 // Loads that were missed by choice count as progress until they come up again. Otherwise skipping a
 // poor week would put a grower behind, and so earn extra turns in a sweet one.
-fn progress(account: Account, ahead: Loads) -> Int {
+//
+// A round load is measured through the whole group's crop, so the group competes as one grower, and
+// its own loads come up in the order of its route.
+fn progress(account: Account, schedule: Schedule?, ahead: Loads) -> Int {
   require ahead < account.left()
 
+  if schedule is some(group) and account.is_round_load(ahead) {
+    return middle_of_next(group.place(account.done(ahead)), group.crop)
+  }
+
   skipped = if account.priority(ahead) is :choice { 0 } else { account.owed.choice }
-  half_loads = 2 * (account.delivered + skipped + ahead) + 1
-  half_loads.mul_div(progress_scale, account.estimate, :floor)
-    else panic("a load is within its crop")
+  middle_of_next(account.delivered + skipped + ahead, account.estimate)
+}
+
+fn middle_of_next(done: Int, crop: Loads) -> Int {
+  (2 * done + 1).mul_div(progress_scale, crop, :floor) else panic("a load is within its crop")
 }
 
 // A grower's loads come up in the order of their queue, so only the first needs a place in line.
-pub proof fn turns_rise(account: Account, grower: Size, ahead: Loads) {
+pub proof fn turns_rise(account: Account, schedule: Schedule?, grower: Size, ahead: Loads) {
   require 0 < ahead < account.left()
 
-  claim turn(account, grower, ahead - 1) <= turn(account, grower, ahead)
+  claim turn(account, schedule, grower, ahead - 1) <= turn(account, schedule, grower, ahead)
 }
 
 // Rounding progress never puts two fractions of crops in the wrong order.
