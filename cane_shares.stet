@@ -30,6 +30,7 @@ pub type Period = calendar.Period
 pub type Reading = calendar.Reading
 pub type Group = season.Group
 pub type Grower = season.Grower
+pub type Rounds = rounds.Rounds
 
 // What happens during it.
 pub type Entry = diary.Entry

@@ -1,10 +1,12 @@
 // Runs disturbed seasons through both the library and the model. They have to agree each day on who
 // is allotted what, whose loads are lost, and why each load is owed.
 import random
-import ./model { Farm, Plan, Why, count_by_reason }
+import ./accounts { Loads }
+import ./model { Farm, Harvester, Plan, Why, count_by_reason }
 import ./notices { GroupLoads, GrowerLoads, MillLoads, NoticeError }
+import ./rounds { Rounds }
 import ./samples { group, mill }
-import ./season { Season }
+import ./season { Mill, Season }
 import ./setbacks { Breakdown, Cause, Rain, Setback, Shortfall, Stoppage }
 
 const groups: List<Text> = ["North", "South", "West"]
@@ -38,7 +40,12 @@ table owed_as(cause: Cause) -> Why {
 }
 
 // Gives the morning's news to both, and returns the model's plan for the day.
-fn open_day(edit season: Season, edit farms: List<Farm>, events: [Event]) -> Plan {
+fn open_day(
+  edit season: Season,
+  edit farms: List<Farm>,
+  harvesters: Map<Text, Harvester>,
+  events: [Event],
+) -> Plan {
   var mill_limit = usual_mill, group_limits = Map.of(groups, name => (name, usual_group))
   overnight = farms.map(farm => (farm.queue, farm.remembered))
   for event in events {
@@ -80,7 +87,7 @@ fn open_day(edit season: Season, edit farms: List<Farm>, events: [Event]) -> Pla
     }
   }
 
-  Plan.new(farms, mill_limit, group_limits)
+  Plan.new(farms, mill_limit, group_limits, harvesters)
 }
 
 // Loses loads from the plan, and returns the setbacks that tell the library the same.
@@ -118,13 +125,25 @@ fn disturb(edit plan: Plan, farms: [Farm], events: [Event]) -> List<Setback> {
   setbacks
 }
 
-fn compare_with_model(crops: [Crop], days: Days) {
-  figures = mill(31, usual_mill, [
+// Five growers in three groups.
+fn without_rounds(crops: [Crop]) -> Mill {
+  mill(31, usual_mill, [
     group("North", usual_group, [("Ann", crops[0]), ("Bob", crops[1])]),
     group("South", usual_group, [("Cho", crops[2]), ("Dee", crops[3])]),
     group("West", usual_group, [("Eve", crops[4])]),
   ])
+}
 
+// The same growers, each in any of the groups, and each group in any number of rounds or none.
+fn with_rounds(crops: [Crop], homes: [Group], counts: [Rounds?]) -> Mill {
+  names: List<Text> = ["Ann", "Bob", "Cho", "Dee", "Eve"]
+  mill(31, usual_mill, List.filled_by(3, at => {
+    growers = [0, 1, 2, 3, 4].filter(who => homes[who] == at)
+    group(groups[at], usual_group, growers.map(who => (names[who], Loads(crops[who]))), counts[at])
+  }))
+}
+
+fn compare_with_model(figures: Mill, days: Days) {
   var season = Season.new(figures)
   var farms = figures.groups.flat_map(each_group => each_group.growers.map(grower => Farm {
     name: grower.name,
@@ -132,8 +151,15 @@ fn compare_with_model(crops: [Crop], days: Days) {
     queue: List.filled(grower.estimate, Why.ordinary),
   }))
 
+  var harvesters = Map<Text, Harvester>()
+  for each_group in figures.groups {
+    count = each_group.rounds else continue
+    route = [0, 1, 2, 3, 4].filter(who => farms[who].group == each_group.name)
+    harvesters[each_group.name] = Harvester { rounds: count, farms: route, ahead: route }
+  }
+
   for number, events in days {
-    var plan = open_day(edit season, edit farms, events)
+    var plan = open_day(edit season, edit farms, harvesters, events)
     setbacks = disturb(edit plan, farms, events)
     expected = List.filled_by(farms.size, who => plan.delivery(who, farms[who]))
     expect season.allotments() == expected.map(delivery => delivery.allotment)
@@ -143,6 +169,7 @@ fn compare_with_model(crops: [Crop], days: Days) {
     // A load of 20 tonnes holds 2,000 kg on the first day, and 3,000 kg on the sixth.
     plan.carry_out(
       edit farms,
+      edit harvesters,
       if number <= 5 { 2_000 + 200 * number } else { 3_500 - 100 * number },
     )
     for who, outcome in season.outcomes() {
@@ -157,7 +184,7 @@ fn compare_with_model(crops: [Crop], days: Days) {
 }
 
 test "any season agrees with the model" (crops: [Crop; 5], days: Days) {
-  compare_with_model(crops, days)
+  compare_with_model(without_rounds(crops), days)
 }
 
 fn draw_event(edit rng: random.Rng) -> Event {
@@ -179,7 +206,7 @@ test "a full season with trouble on most days agrees with the model" (seed: u32)
   var rng = random.new(seed)
   crops = List.filled_by(5, _ => Crop(10 + rng.below(31)))
   days = List.filled_by(31, _ => List.filled_by(rng.below(6), _ => draw_event(edit rng)))
-  compare_with_model(crops, days)
+  compare_with_model(without_rounds(crops), days)
 }
 
 // An estimate only drops owed loads when it leaves hardly any cane, which the tests above seldom
@@ -192,5 +219,24 @@ test "a season of low estimates that keep changing agrees with the model" (seed:
     else => draw_event(edit rng)
   }))
 
-  compare_with_model([10, 10, 10, 10, 10], days)
+  compare_with_model(without_rounds([10, 10, 10, 10, 10]), days)
+}
+
+test "any season in rounds agrees with the model" (
+  crops: [Crop; 5],
+  homes: [Group; 5],
+  counts: [Rounds?; 3],
+  days: Days,
+) {
+  compare_with_model(with_rounds(crops, homes, counts), days)
+}
+
+// A few rounds make long visits, and small equal crops make ties.
+test "a full season in a few rounds, with trouble on most days, agrees with the model" (seed: u32) {
+  var rng = random.new(seed)
+  crops = List.filled_by(5, _ => Crop(10 * rng.below(5)))
+  homes = List.filled_by(5, _ => Group(rng.below(3)))
+  counts = List.filled_by(3, _ => Rounds.of(rng.below(5)))
+  days = List.filled_by(31, _ => List.filled_by(rng.below(6), _ => draw_event(edit rng)))
+  compare_with_model(with_rounds(crops, homes, counts), days)
 }

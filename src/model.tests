@@ -23,6 +23,8 @@ pub data Farm {
   sugar_kilograms: Int = 0,
 }
 
+fn Farm.estimate(self) -> Int { @delivered + @queue.size }
+
 pub fn Farm.resize(edit self, left: Int) {
   for why in [Why.stoppage, :field, :choice] {
     while @queue.size < left and @remembered.find(why) is some(at) {
@@ -49,23 +51,74 @@ pub fn count_by_reason(reasons: [Why]) -> Missed {
   }
 }
 
-pub data Load { who: Int, group: Text, why: Why, is_cut: Bool, progress: F64, lost_to: Why? = none }
+// Only a round load has a `harvester`, which is where that is as it cuts the load.
+pub data Load {
+  who: Int,
+  group: Text,
+  why: Why,
+  is_cut: Bool,
+  progress: F64,
+  harvester: Harvester? = none,
+  lost_to: Why? = none,
+}
+
+// `ahead` has the farms that are left in this round, starting with the one that it's at.
+pub data Harvester { rounds: Int, round: Int = 1, farms: List<Int>, ahead: List<Int> }
+
+fn Harvester.move(edit self) {
+  _ = @ahead.remove(0)
+  if @ahead.is_empty() {
+    @round += 1
+    @farms.reverse()
+    @ahead = @farms
+  }
+}
+
+// Replaces the group's ordinary standing loads with the same ones, as its harvester would cut them.
+fn put_in_rounds(edit all: List<Load>, farms: [Farm], group: Text, start: Harvester) {
+  var waiting = all.filter(load => is_round_load(load, group)), harvester = start
+  all.retain(load => not is_round_load(load, group))
+  crop = harvester.farms.sum(who => farms[who].estimate())
+  while not waiting.is_empty() {
+    who = harvester.ahead[0]
+    estimate = farms[who].estimate()
+    done = estimate - waiting.count(load => load.who == who)
+    if done == estimate or done * harvester.rounds >= estimate * harvester.round {
+      harvester.move()
+      continue
+    }
+
+    progress = (F64(crop - waiting.size) + 0.5) / F64(crop)
+    load = waiting.remove(waiting.find_where(other => other.who == who) else panic("one is left"))
+    all.push(Load { ..load, progress, harvester })
+  }
+}
+
+fn is_round_load(load: Load, group: Text) -> Bool {
+  load.group == group and load.why == :ordinary and not load.is_cut
+}
 
 // A day's loads, in the order that they were allotted.
 pub data Plan { loads: List<Load> }
 
 // Sorts every load of every farm, and takes each one that fits.
-pub fn Plan.new(farms: [Farm], mill: Int, groups: Map<Text, Int>) -> Plan {
+pub fn Plan.new(
+  farms: [Farm],
+  mill: Int,
+  groups: Map<Text, Int>,
+  harvesters: Map<Text, Harvester>,
+) -> Plan {
   var all = List<Load>()
   for who, farm in farms {
     skipped = farm.queue.count(why => why == :choice)
     for ahead, why in farm.queue {
       done = farm.delivered + ahead + if why == :choice { 0 } else { skipped }
-      progress = (F64(done) + 0.5) / F64(farm.delivered + farm.queue.size)
+      progress = (F64(done) + 0.5) / F64(farm.estimate())
       all.push(Load { who, group: farm.group, why, is_cut: ahead < farm.cut, progress })
     }
   }
 
+  for group, harvester in harvesters { put_in_rounds(edit all, farms, group, harvester) }
   all.sort_by(load => (not load.is_cut, load.why.rank, load.progress, load.who))
   var loads = List<Load>()
   for load in all {
@@ -106,8 +159,14 @@ pub fn Plan.delivery(self, who: Int, farm: Farm) -> Delivery {
   }
 }
 
-pub fn Plan.carry_out(self, edit farms: List<Farm>, kilograms_per_load: Int) {
+pub fn Plan.carry_out(
+  self,
+  edit farms: List<Farm>,
+  edit harvesters: Map<Text, Harvester>,
+  kilograms_per_load: Int,
+) {
   for load in @loads {
+    if load.harvester is some(harvester) { harvesters[load.group] = harvester }
     edit farm = farms[load.who]
     _ = farm.queue.remove(0)
     if load.lost_to is some(why) {

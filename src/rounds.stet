@@ -70,3 +70,29 @@ internal fn Schedule.place(self, done: Loads) -> Int {
   at = @stints.partition_point(stint => stint.until <= done)
   if @stints.get(at) is some(stint) { stint.others + done } else { @crop }
 }
+
+// The machines of a group in rounds. Its farms are the season's members in `first..end`.
+pub type Harvester {
+  pub readonly rounds: Rounds,
+  pub readonly first: Size,
+  pub readonly end: Size,
+  stop: Stop = Stop { round: 1, farm: 0 },
+}
+
+pub fn Harvester.new(rounds: Rounds, first: Size, end: Size) -> Harvester {
+  Harvester { rounds, first, end }
+}
+
+// Each farm's schedule, on a day when the group can be allotted at most `room` loads.
+pub fn Harvester.plan(self, farms: [Account], room: Loads) -> List<Schedule> {
+  schedules(farms, route(farms, @rounds, @stop, room))
+}
+
+// Follows that plan as far as the last round load in the farms' allotments, and stays there.
+pub fn Harvester.follow_plan(edit self, farms: [Account], room: Loads, allotted: [Loads]) {
+  for stint in route(farms, @rounds, @stop, room) {
+    farm = stint.stop.farm
+    if farms[farm].done(allotted[farm]) <= stint.from { break }
+    @stop = stint.stop
+  }
+}

@@ -2,15 +2,22 @@
 import time { Date }
 import ./accounts { Loads }
 import ./calendar { Period, Reading }
+import ./rounds { Rounds }
 import ./season { Group, Grower, Mill }
 
 pub fn july(day: Int) -> Date { Date.of(2027, 7, day) else panic("July has no such day") }
 
-pub fn group(name: Str, capacity: Loads, growers: [(Text, Loads)]) -> Group {
+pub fn group(
+  name: Str,
+  capacity: Loads,
+  growers: [(Text, Loads)],
+  rounds: Rounds? = none,
+) -> Group {
   Group {
     name,
     capacity,
     growers: growers.map(((grower, estimate)) => Grower { name: grower, estimate }),
+    rounds,
   }
 }
 

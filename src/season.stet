@@ -5,6 +5,7 @@ import ./accounts { Account, Loads, Missed }
 import ./calendar { CalendarError, CrushingDay, Percent, Period, Reading, Sweetness }
 import ./names { NameError, Names }
 import ./notices { GrowerLoads, Notice, NoticeError }
+import ./rounds { Harvester, Rounds }
 import ./setbacks {
   MoreThanAllotted, Setback, are_possible, arrivals, group_left, mill_left, missed_loads,
 }
@@ -21,8 +22,9 @@ pub data Mill {
 
 pub Mill is Json
 
-// Growers who share harvesting machines, which can send in `capacity` loads a day among them.
-pub data Group { name: Text, capacity: Loads, growers: List<Grower> }
+// Growers who share harvesting machines, which can send in `capacity` loads a day among them. With
+// `rounds`, the machines cut part of one farm at a time.
+pub data Group { name: Text, capacity: Loads, growers: List<Grower>, rounds: Rounds? = none }
 
 pub data Grower { name: Text, estimate: Loads }
 
@@ -46,6 +48,7 @@ pub type Season {
   tonnes_per_load: LoadWeight,
   groups: List<Group>,
   group_capacities: List<Loads>,    // today's
+  harvesters: List<Harvester?>,     // for each group that's in rounds
   opening_accounts: List<Account>,  // each member's, before today's notices
   grower_names: Names,
   group_names: Names,
@@ -85,8 +88,12 @@ pub fn Season.new(mill: Mill) -> Season fails CalendarError | NameError {
       and result.tonnes_per_load == mill.tonnes_per_load
   }
 
-  var members = List<Member>()
+  var members = List<Member>(), harvesters = List<Harvester?>()
   for position, group in mill.groups {
+    first = members.size
+    harvesters.push(
+      group.rounds.map(count => Harvester.new(count, first, first + group.growers.size))
+    )
     for grower in group.growers {
       members.push(Member {
         name: grower.name,
@@ -105,12 +112,17 @@ pub fn Season.new(mill: Mill) -> Season fails CalendarError | NameError {
     tonnes_per_load: mill.tonnes_per_load,
     groups: mill.groups,
     group_capacities: usual_capacities(mill.groups),
+    harvesters,
   }
 }
 
 fn usual_capacities(groups: [Group]) -> List<Loads> { groups.map(group => group.capacity) }
 
 fn accounts_of(members: [Member]) -> List<Account> { members.map(member => member.account) }
+
+fn farms_of(members: [Member], harvester: Harvester) -> List<Account> {
+  accounts_of(members[harvester.first..harvester.end])
+}
 
 spec fn Member.is_new_in(self, groups: [Group]) -> Bool {
   @group < groups.size
@@ -242,11 +254,25 @@ pub fn Season.requests(self) -> List<Request> {
       and member.account.delivered + result[at].ready == member.account.estimate
   }
 
-  @members.map(member => Request {
+  var requests = @members.map(member => Request {
     group: member.group,
     account: member.account,
     ready: member.account.left(),
   })
+
+  for group, machines in @harvesters {
+    harvester = machines else continue
+    for farm, schedule in take harvester.plan(farms_of(@members, harvester), @room(group)) {
+      requests[harvester.first + farm].schedule = schedule
+    }
+  }
+
+  requests
+}
+
+// The most loads that the group can be allotted today.
+fn Season.room(self, group: Size) -> Loads {
+  if @today() is some(today) { min(today.capacity, @group_capacities[group]) } else { 0 }
 }
 
 // Today's allotments, one for each member. Asking changes nothing.
@@ -336,6 +362,7 @@ pub fn Season.close_day(edit self, setbacks: [Setback] = []) -> DayReport
         days_closed: @days_closed,
         members: @members,
         group_capacities: @group_capacities,
+        harvesters: @harvesters,
         opening_accounts: @opening_accounts,
       })
   }
@@ -343,6 +370,7 @@ pub fn Season.close_day(edit self, setbacks: [Setback] = []) -> DayReport
   day = @today() else fail SeasonIsOver {}
   all = @deliveries(setbacks)
   spec due = all
+  @move_harvesters(all)
 
   // Reports are kept for a whole season, so this is a new list, with no room for idle growers.
   var deliveries = List<Delivery>()
@@ -368,6 +396,16 @@ pub fn Season.close_day(edit self, setbacks: [Setback] = []) -> DayReport
   @opening_accounts = accounts_of(@members)
   proof idle_growers_add_nothing(due)
   DayReport { day, deliveries }
+}
+
+// A harvester goes by what was allotted, whether or not it was delivered.
+fn Season.move_harvesters(edit self, deliveries: [Delivery]) {
+  for group in 0..@harvesters.size {
+    room = @room(group)
+    edit harvester = @harvesters[group] else continue
+    allotted = deliveries[harvester.first..harvester.end].map(delivery => delivery.allotment.loads)
+    harvester.follow_plan(farms_of(@members, harvester), room, allotted)
+  }
 }
 
 // What the setbacks leave of today's allotments, for each member.
@@ -429,17 +467,16 @@ fn Season.deliveries(self, setbacks: [Setback]) -> List<Delivery> {
 
 // Each member's request, for just the loads that they were allotted.
 fn Season.limited_to(self, allotments: [Allotment]) -> List<Request> {
-  // So a setback is shared by the same groups and accounts as the allotments were.
+  // So a setback is shared by the same groups, accounts and schedules as the allotments were.
   claim result.size == @members.size and every at, request in @requests() {
     (result[at].group, result[at].account) == (request.group, request.account)
+      and result[at].schedule == request.schedule
       and result[at].ready == allotments[at].loads
   }
 
-  List.filled_by(@members.size, at => Request {
-    group: @members[at].group,
-    account: @members[at].account,
-    ready: allotments[at].loads,
-  })
+  var requests = @requests()
+  for at, edit request in requests { request.ready = allotments[at].loads }
+  requests
 }
 
 spec fn Member.has_recorded(

@@ -267,3 +267,35 @@ test "a notice that's replaced the same morning leaves no trace" (
   season.note(notice_on(subject, last)) catch NoticeError(_) { return }
   expect corrected == season
 }
+
+// Ann's and Bob's parts are 4 loads each, and the mill takes just one part a day.
+fn two_rounds() -> Season {
+  Season.new(mill(9, 4, [group("All", 9, [("Ann", 8), ("Bob", 8)], rounds: 2)]))
+}
+
+test "a harvester stays until its next load, so a larger estimate can lengthen a visit" {
+  var season = two_rounds()
+  _ = season.close_day()
+  expect season.loads() == [0, 4]
+  season.note(estimate("Ann", 11))
+  expect season.loads() == [2, 2]
+}
+
+test "a harvester doesn't turn back for a larger estimate" {
+  var season = two_rounds()
+  season.note(cut("Bob", 2))
+  season.note(:mill_capacity(MillLoads { loads: 7 }))
+  expect season.close_day().deliveries.map(delivery => delivery.loads()) == [4, 3]
+  season.note(estimate("Ann", 16))
+  expect season.loads() == [0, 4]
+}
+
+test "round loads keep their places in the morning's order when earlier ones are missed" {
+  var season = Season.new(mill(1, 8, [
+    group("North", 9, [("Ann", 2), ("Bob", 2)], rounds: 1),
+    group("South", 9, [("Cho", 4)]),
+  ]))
+
+  report = season.close_day([miss("Ann", 2, :rain), :mill_stoppage(Stoppage { capacity: 3 })])
+  expect report.deliveries.map(delivery => delivery.loads()) == [0, 1, 2]
+}
