@@ -64,6 +64,7 @@ pub type Outcome = season.Outcome
 
 // Why a call was refused.
 pub type CalendarError = calendar.CalendarError
+pub type TooMuchCane = season.TooMuchCane
 pub type NameError = names.NameError
 pub type NameKind = names.Kind
 pub type NoticeError = notices.NoticeError

@@ -74,16 +74,20 @@ test "a reader that goes away ends the tool with 141" with scenarios {
 }
 
 // Each is one mistake in the mill's file, made by replacing its first `good` with `bad`.
-table Mistake     | good: Str               | bad: Str                 | message: Str {
-  part_of_a_load  | `"loads": 4`            | `"loads": 4.5`           | `"capacity[0].loads": must be a whole number`
-  negative_crop   | `"estimate": 4`         | `"estimate": -4`         | `"groups[0].growers[0].estimate": must be 0 to 1000000000`
-  huge_crop       | `"estimate": 4`         | `"estimate": 1000000001` | `"groups[0].growers[0].estimate": must be 0 to 1000000000`
-  empty_trucks    | `"tonnes_per_load": 20` | `"tonnes_per_load": 0`   | `"tonnes_per_load": must be more than 0 and at most 1000`
-  too_sweet       | `"percent": 14`         | `"percent": 140`         | `"sweetness[1].percent": must be 0 to 100`
-  misspelled      | `"growers"`             | `"grower"`               | `"groups[0]": line 1: grower isn't allowed here. Did you mean growers?`
-  backward_period | `"to": "2027-07-02"`    | `"to": "2027-06-02"`     | `"capacity[0]": ends before it starts`
-  short_curve     | `"to": "2027-07-02"`    | `"to": "2027-07-03"`     | `the sweetness curve doesn't reach 2027-07-03`
-  same_name       | `"Bob"`                 | `"ann"`                  | `two growers are named "ann"`
+table Mistake     | good: Str               | bad: Str                   | message: Str {
+  part_of_a_load  | `"loads": 4`            | `"loads": 4.5`             | `"capacity[0].loads": must be a whole number`
+  negative_crop   | `"estimate": 4`         | `"estimate": -4`           | `"groups[0].growers[0].estimate": must be 0 to 1000000000`
+  huge_crop       | `"estimate": 4`         | `"estimate": 1000000001`   | `"groups[0].growers[0].estimate": must be 0 to 1000000000`
+  empty_trucks    | `"tonnes_per_load": 20` | `"tonnes_per_load": 0`     | `"tonnes_per_load": must be more than 0 and at most 1000`
+  too_sweet       | `"percent": 14`         | `"percent": 140`           | `"sweetness[1].percent": must be 0 to 100`
+  misspelled      | `"growers"`             | `"grower"`                 | `"groups[0]": line 1: grower isn't allowed here. Did you mean growers?`
+  backward_period | `"to": "2027-07-02"`    | `"to": "2027-06-02"`       | `"capacity[0]": ends before it starts`
+  short_curve     | `"to": "2027-07-02"`    | `"to": "2027-07-03"`       | `the sweetness curve doesn't reach 2027-07-03`
+  same_name       | `"Bob"`                 | `"ann"`                    | `two growers are named "ann"`
+  no_rounds       | `"growers"`             | `"rounds": 0, "growers"`   | `"groups[0].rounds": must be 1 to 100`
+  negative_rounds | `"growers"`             | `"rounds": -1, "growers"`  | `"groups[0].rounds": must be 1 to 100`
+  too_many_rounds | `"growers"`             | `"rounds": 101, "growers"` | `"groups[0].rounds": must be 1 to 100`
+  part_of_a_round | `"growers"`             | `"rounds": 1.5, "growers"` | `"groups[0].rounds": must be a whole number`
 }
 
 test "a mistake in the mill exits with 1, and says where" with scenarios {
@@ -336,5 +340,45 @@ test "a season that ends one load short still gives its report" with scenarios {
         + "River,Ann,10,1,12.00,28.800,0.000\nRiver,Bob,10,0,12.00,28.800,0.000\n",
       stderr: "cane-shares: the season ends with 1 load undelivered\n",
     }
+  })
+}
+
+// A mill of 10-tonne loads, whose cane is 10% sugar on the first of July and gains a point a day.
+fn ripening_mill(days: Int, loads: Int, groups: [Text]) -> Text {
+  """
+    \{"tonnes_per_load": 10,
+     "capacity": [\{"from": "2027-07-01", "to": "2027-07-0{days}", "loads": {loads}}],
+     "sweetness": [\{"date": "2027-07-01", "percent": 10},
+                   \{"date": "2027-07-0{days}", "percent": {9 + days}}],
+     "groups": [{groups.join(", ")}]}
+    """
+}
+
+fn group_json(name: Str, capacity: Int, growers: [(Text, Int)], rounds: Int? = none) -> Text {
+  listed = growers.map(((grower, loads)) => "\{\"name\": \"{grower}\", \"estimate\": {loads}}")
+  field = if rounds is some(count) { "\"rounds\": {count}, " } else { "" }
+  "\{\"name\": \"{name}\", \"capacity\": {capacity}, {field}\"growers\": [{listed.join(", ")}]}"
+}
+
+test "a mill or an estimate that takes a group in rounds past its limit exits with 1"
+    with scenarios {
+  (bob, problem) = each(
+    (11, `mill: "A" is in rounds, so its estimates can't total more than 1000000000 loads`),
+    (
+      10,
+      `diary: 2027-07-02: the estimate for "Bob" can't be over 10, since a group in rounds can't total more than 1000000000 loads`,
+    ),
+  )
+
+  with_tool(() => {
+    write_file("mill", ripening_mill(2, 5, [
+      group_json("A", 9, [("Ann", 999_999_990), ("Bob", bob)], rounds: 2),
+    ]))
+    write_file(
+      "diary",
+      `[{"date": "2027-07-02", "notices": [{"type": "estimate", "grower": "Bob", "loads": 11}]}]`,
+    )
+    expect run_command("timing mill --diary diary --csv")
+      == CommandResult { exit_code: 1, stderr: "cane-shares: {problem}\n" }
   })
 }

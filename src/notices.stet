@@ -1,6 +1,6 @@
 // What the mill learns before it issues a day's allotments.
 import json { Json }
-import ./accounts { Loads }
+import ./accounts { Loads, most_loads }
 
 pub type Notice =
   | cut(GrowerLoads)            // all of the grower's cane that lies cut this morning
@@ -17,6 +17,7 @@ pub data MillLoads { loads: Loads }
 pub type NoticeError =
   | too_much_cut(grower: Text, left: Loads)
   | estimate_too_low(grower: Text, least: Loads)
+  | estimate_too_high(grower: Text, most: Loads)  // for a group in rounds
 
 pub NoticeError is Shown {
   fn text(self) -> Text {
@@ -25,6 +26,9 @@ pub NoticeError is Shown {
         "\"{grower}\" can't have cut more than the {left} left of the estimate"
       :estimate_too_low(grower, least) =>
         "the estimate for \"{grower}\" can't be under the {least} delivered or cut"
+      :estimate_too_high(grower, most) =>
+        "the estimate for \"{grower}\" can't be over {most}, since a group in rounds can't total "
+          + "more than {most_loads} loads"
     }
   }
 }

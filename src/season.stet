@@ -1,7 +1,7 @@
 // A crushing season, run a day at a time. This is where a user of the library starts.
 import json { Json }
 import time { Date }
-import ./accounts { Account, Loads, Missed }
+import ./accounts { Account, Loads, Missed, most_loads }
 import ./calendar { CalendarError, CrushingDay, Percent, Period, Reading, Sweetness }
 import ./names { NameError, Names }
 import ./notices { GrowerLoads, Notice, NoticeError }
@@ -34,6 +34,15 @@ pub data Member { name: Text, group: Size, account: Account, tally: Tally = Tall
 // One grower's loads for a day. Of those, `cut` are already cut, and `catch_up` make up for missed
 // ones. A load can be both.
 pub data Allotment { grower: Text, group: Text, loads: Loads, cut: Loads, catch_up: Missed }
+
+// A group in rounds competes as one grower, so its crop has the same limit as one grower's.
+pub data TooMuchCane { group: Text }
+
+pub TooMuchCane is Shown {
+  fn text(self) -> Text {
+    "\"{@group}\" is in rounds, so its estimates can't total more than {most_loads} loads"
+  }
+}
 
 pub data SeasonIsOver {}
 
@@ -68,7 +77,7 @@ pub type Season {
       and member.account.has_same_debts(@opening_accounts[at])
   }
 
-pub fn Season.new(mill: Mill) -> Season fails CalendarError | NameError {
+pub fn Season.new(mill: Mill) -> Season fails CalendarError | NameError | TooMuchCane {
   // Every grower starts in their own group, with their whole crop still to deliver.
   claim if succeeds {
     result.members.size == mill.groups.sum(group => group.growers.size)
@@ -90,6 +99,10 @@ pub fn Season.new(mill: Mill) -> Season fails CalendarError | NameError {
 
   var members = List<Member>(), harvesters = List<Harvester?>()
   for position, group in mill.groups {
+    if group.rounds is not none and group.growers.sum(grower => Int(grower.estimate)) > most_loads {
+      fail TooMuchCane { group: group.name }
+    }
+
     first = members.size
     harvesters.push(
       group.rounds.map(count => Harvester.new(count, first, first + group.growers.size))
@@ -198,6 +211,8 @@ pub fn Season.note(edit self, notice: Notice) fails NameError | NoticeError | Se
     }
     :estimate(GrowerLoads { grower, loads }) => {
       at = @grower_names.position(grower)
+      most = @largest_estimate(at)
+      if loads > most { fail NoticeError.estimate_too_high(grower, most) }
       edit account = @members[at].account
       least = account.delivered + account.cut
       if loads < least { fail NoticeError.estimate_too_low(grower, least) }
@@ -206,6 +221,13 @@ pub fn Season.note(edit self, notice: Notice) fails NameError | NoticeError | Se
     :mill_capacity(mill) => @days[@days_closed].capacity = mill.loads
     :group_capacity(group) => @group_capacities[@group_names.position(group.group)] = group.loads
   }
+}
+
+// What the others in a member's group leave of its limit, if it's in rounds.
+fn Season.largest_estimate(self, at: Size) -> Loads {
+  harvester = @harvesters[@members[at].group] else return most_loads
+  crop = @members[harvester.first..harvester.end].sum(member => Int(member.account.estimate))
+  most_loads - (crop - @members[at].account.estimate)
 }
 
 // Whether the notice's name is known, and its figure fits the grower's account.

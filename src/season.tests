@@ -299,3 +299,29 @@ test "round loads keep their places in the morning's order when earlier ones are
   report = season.close_day([miss("Ann", 2, :rain), :mill_stoppage(Stoppage { capacity: 3 })])
   expect report.deliveries.map(delivery => delivery.loads()) == [0, 1, 2]
 }
+
+test "only a group in rounds is limited to a billion loads in all" {
+  growers: List<(Text, Loads)> = [("Ann", 999_999_990), ("Bob", 11)]
+  expect Season.new(mill(1, 4, [group("All", 9, growers, rounds: 2)])) fails TooMuchCane {
+    group: "All",
+  }
+
+  var season = Season.new(mill(1, 4, [group("All", 9, growers)]))
+  season.note(estimate("Bob", 1_000_000_000))
+  expect season.loads() == [2, 2]
+}
+
+test "an estimate can take a group in rounds up to its limit, and one that passes it changes nothing" {
+  var season = Season.new(mill(1, 4, [
+    group("North", 0, [("Cho", 1_000_000_000)], rounds: 1),
+    group("South", 9, [("Ann", 999_999_990), ("Bob", 5)], rounds: 100),
+  ]))
+
+  season.note(estimate("Bob", 10))
+  before = copy season
+  expect season.note(estimate("Bob", 11)) fails NoticeError.estimate_too_high("Bob", 10)
+  expect season == before
+  season.note(estimate("Ann", 999_999_989))
+  season.note(estimate("Bob", 11))
+  expect season.loads() == [0, 4, 0]
+}
