@@ -61,6 +61,8 @@ pub type DayReport = season.DayReport
 pub type Delivery = season.Delivery
 pub type Missed = accounts.Missed
 pub type Outcome = season.Outcome
+pub type Visit = season.Visit
+pub type Round = rounds.Round
 
 // Why a call was refused.
 pub type CalendarError = calendar.CalendarError

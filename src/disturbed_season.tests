@@ -1,12 +1,12 @@
 // Runs disturbed seasons through both the library and the model. They have to agree each day on who
-// is allotted what, whose loads are lost, and why each load is owed.
+// is allotted what, whose loads are lost, why each load is owed, and where the harvesters went.
 import random
 import ./accounts { Loads }
 import ./model { Farm, Harvester, Plan, Why, count_by_reason }
 import ./notices { GroupLoads, GrowerLoads, MillLoads, NoticeError }
 import ./rounds { Rounds }
-import ./samples { group, mill }
-import ./season { Mill, Season }
+import ./samples { group, july, mill }
+import ./season { Mill, Season, Visit }
 import ./setbacks { Breakdown, Cause, Rain, Setback, Shortfall, Stoppage }
 
 const groups: List<Text> = ["North", "South", "West"]
@@ -151,7 +151,7 @@ fn compare_with_model(figures: Mill, days: Days) {
     queue: List.filled(grower.estimate, Why.ordinary),
   }))
 
-  var harvesters = Map<Text, Harvester>()
+  var harvesters = Map<Text, Harvester>(), visits = List<Visit>()
   for each_group in figures.groups {
     count = each_group.rounds else continue
     route = [0, 1, 2, 3, 4].filter(who => farms[who].group == each_group.name)
@@ -165,6 +165,8 @@ fn compare_with_model(figures: Mill, days: Days) {
     expect season.allotments() == expected.map(delivery => delivery.allotment)
     expect season.close_day(setbacks).deliveries
       == expected.filter(delivery => delivery.allotment.loads > 0)
+    plan.add_visits(edit visits, farms, july(number + 1))
+    expect season.visits() == groups.flat_map(name => visits.filter(visit => visit.group == name))
 
     // A load of 20 tonnes holds 2,000 kg on the first day, and 3,000 kg on the sixth.
     plan.carry_out(

@@ -1,7 +1,8 @@
 // A slow, plain model of a season, which follows every load by itself. It's written from README.md
 // and NOTES.md, and has to stay clear of the library's logic, or one slip would change both.
+import time { Date }
 import ./accounts { Missed }
-import ./season { Allotment, Delivery }
+import ./season { Allotment, Delivery, Visit }
 
 // Why a load is still to come. The lowest rank goes first.
 pub table Why | rank: Int {
@@ -156,6 +157,20 @@ pub fn Plan.delivery(self, who: Int, farm: Farm) -> Delivery {
       catch_up: count_by_reason(mine.map(load => load.why)),
     },
     missed: count_by_reason(mine.filter_map(load => load.lost_to)),
+  }
+}
+
+// Counts each round load toward the visit for its farm and its round.
+pub fn Plan.add_visits(self, edit visits: List<Visit>, farms: [Farm], date: Date) {
+  for load in @loads {
+    (grower, round) = (farms[load.who].name, (load.harvester else continue).round)
+    if edit visits.first_where(visit => (visit.grower, visit.round) == (grower, round))
+        is some(visit) {
+      visit.to = date
+      visit.loads += 1
+    } else {
+      visits.push(Visit { group: load.group, grower, from: date, to: date, round, loads: 1 })
+    }
   }
 }
 

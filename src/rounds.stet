@@ -1,4 +1,5 @@
 // Where a group's harvester goes, when it cuts part of one farm and then moves to the next.
+import time { Date }
 import ./accounts { Account, Loads }
 
 // How many times the harvester is meant to come to each farm.
@@ -71,28 +72,51 @@ internal fn Schedule.place(self, done: Loads) -> Int {
   if @stints.get(at) is some(stint) { stint.others + done } else { @crop }
 }
 
+// All the round loads that were allotted at one stop, and the first and last days that had any.
+pub data Stay { stop: Stop, from: Date, to: Date, loads: Loads }
+
 // The machines of a group in rounds. Its farms are the season's members in `first..end`.
 pub type Harvester {
   pub readonly rounds: Rounds,
   pub readonly first: Size,
   pub readonly end: Size,
-  stop: Stop = Stop { round: 1, farm: 0 },
+  pub readonly stays: List<Stay> = [],
 }
 
 pub fn Harvester.new(rounds: Rounds, first: Size, end: Size) -> Harvester {
   Harvester { rounds, first, end }
 }
 
+// It only moves to cut a load, so it's wherever the last one was.
+fn Harvester.stop(self) -> Stop { @stays.last()?.stop else Stop { round: 1, farm: 0 } }
+
 // Each farm's schedule, on a day when the group can be allotted at most `room` loads.
 pub fn Harvester.plan(self, farms: [Account], room: Loads) -> List<Schedule> {
-  schedules(farms, route(farms, @rounds, @stop, room))
+  schedules(farms, route(farms, @rounds, @stop(), room))
 }
 
 // Follows that plan as far as the last round load in the farms' allotments, and stays there.
-pub fn Harvester.follow_plan(edit self, farms: [Account], room: Loads, allotted: [Loads]) {
-  for stint in route(farms, @rounds, @stop, room) {
+pub fn Harvester.follow_plan(
+  edit self,
+  farms: [Account],
+  room: Loads,
+  allotted: [Loads],
+  date: Date,
+) {
+  for stint in route(farms, @rounds, @stop(), room) {
     farm = stint.stop.farm
-    if farms[farm].done(allotted[farm]) <= stint.from { break }
-    @stop = stint.stop
+    loads = min(stint.until, farms[farm].done(allotted[farm])) - stint.from
+    if loads <= 0 { break }
+    @record(stint.stop, loads, date)
+  }
+}
+
+fn Harvester.record(edit self, stop: Stop, loads: Loads, date: Date) {
+  if @stays.last()?.stop == stop {
+    edit stay = @stays[@stays.size - 1]
+    stay.to = date
+    stay.loads += loads
+  } else {
+    @stays.push(Stay { stop, from: date, to: date, loads })
   }
 }

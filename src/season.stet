@@ -5,7 +5,7 @@ import ./accounts { Account, Loads, Missed, most_loads }
 import ./calendar { CalendarError, CrushingDay, Percent, Period, Reading, Sweetness }
 import ./names { NameError, Names }
 import ./notices { GrowerLoads, Notice, NoticeError }
-import ./rounds { Harvester, Rounds }
+import ./rounds { Harvester, Round, Rounds }
 import ./setbacks {
   MoreThanAllotted, Setback, are_possible, arrivals, group_left, mill_left, missed_loads,
 }
@@ -392,7 +392,7 @@ pub fn Season.close_day(edit self, setbacks: [Setback] = []) -> DayReport
   day = @today() else fail SeasonIsOver {}
   all = @deliveries(setbacks)
   spec due = all
-  @move_harvesters(all)
+  @move_harvesters(all, day.date)
 
   // Reports are kept for a whole season, so this is a new list, with no room for idle growers.
   var deliveries = List<Delivery>()
@@ -421,12 +421,12 @@ pub fn Season.close_day(edit self, setbacks: [Setback] = []) -> DayReport
 }
 
 // A harvester goes by what was allotted, whether or not it was delivered.
-fn Season.move_harvesters(edit self, deliveries: [Delivery]) {
+fn Season.move_harvesters(edit self, deliveries: [Delivery], date: Date) {
   for group in 0..@harvesters.size {
     room = @room(group)
     edit harvester = @harvesters[group] else continue
     allotted = deliveries[harvester.first..harvester.end].map(delivery => delivery.allotment.loads)
-    harvester.follow_plan(farms_of(@members, harvester), room, allotted)
+    harvester.follow_plan(farms_of(@members, harvester), room, allotted, date)
   }
 }
 
@@ -585,4 +585,28 @@ pub fn Season.outcomes(self) -> List<Outcome> {
       gain: gains[at],
     }
   })
+}
+
+// The round loads that one farm was allotted in one round, whether or not they were delivered.
+// `from` and `to` are the first and last days that had any.
+pub data Visit { group: Text, grower: Text, from: Date, to: Date, round: Round, loads: Loads }
+
+// The visits over the days that have been closed, by group and then in the order of the route.
+pub fn Season.visits(self) -> List<Visit> {
+  var visits = List<Visit>()
+  for group, machines in @harvesters {
+    harvester = machines else continue
+    for stay in harvester.stays {
+      visits.push(Visit {
+        group: @groups[group].name,
+        grower: @members[harvester.first + stay.stop.farm].name,
+        from: stay.from,
+        to: stay.to,
+        round: stay.stop.round,
+        loads: stay.loads,
+      })
+    }
+  }
+
+  visits
 }

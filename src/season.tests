@@ -325,3 +325,14 @@ test "an estimate can take a group in rounds up to its limit, and one that passe
   season.note(estimate("Bob", 11))
   expect season.loads() == [0, 4, 0]
 }
+
+test "a visit counts its round loads once, delivered or not, and only when their day is closed" {
+  var season = two_rounds()
+  season.note(:mill_capacity(MillLoads { loads: 3 }))
+  expect season.visits() == []
+  _ = season.close_day([:mill_stoppage(Stoppage {})])
+  expect season.close_day([miss("Ann", 5, :rain)]) fails MoreThanAllotted { .. }
+  _ = season.close_day()
+  expect season.visits()
+    == [Visit { group: "All", grower: "Ann", from: july(1), to: july(2), round: 1, loads: 4 }]
+}

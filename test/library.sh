@@ -11,7 +11,7 @@ cp "$library/example/mill.json" "$library/example/diary.json" src
 
 cat > src/main.stet << 'END'
 import json
-import mill/cane_shares { Entry, GrowerLoads, Mill, NameError, Season, replay }
+import mill/cane_shares { Entry, GrowerLoads, Mill, NameError, Rounds, Season, Visit, replay }
 
 const mill: [u8] = embed "mill.json"
 const diary: [u8] = embed "diary.json"
@@ -27,6 +27,13 @@ fn main() {
   Console.print("{replay(edit season, [], through: season.days[2].date).size} more days")
   _ = replay(edit season, json.decode_strict<List<Entry>>(diary))
   Console.print("Costa gained {season.outcomes()[2].gain}")
+
+  var figures = json.decode_strict<Mill>(mill)
+  figures.groups[0].rounds = Rounds(4)
+  var in_rounds = Season.new(figures)
+  _ = replay(edit in_rounds, [])
+  first: Visit = in_rounds.visits()[0]
+  Console.print("{first.grower} has {first.loads} loads cut from {first.from}")
 }
 END
 
@@ -36,4 +43,5 @@ no grower is named "Nobody"
 40 loads
 2 more days
 Costa gained 2.927
+Alvarez has 450 loads cut from 2027-07-01
 END
