@@ -21,19 +21,20 @@ type AtMostOneFile = List<cli.File> where it.size <= 1, "can only be given once"
 
 type Command =
   | allotments(mill: cli.File, Allotments)  // list each day's truckloads
-  | timing(mill: cli.File, Timing)          // list each grower's gain or loss from timing
+  | timing(mill: cli.File, SoFar)           // list each grower's gain or loss from timing
+  | visits(mill: cli.File, SoFar)           // list when the harvester is at each farm
 
 data Allotments {
   date: Date?,  // list only this day
 }
 
-data Timing {
+data SoFar {
   through: Date?,  // count only as far as this day
 }
 
 Options is cli.Cli { diary as "--diary FILE", command as "COMMAND" }
 Allotments is cli.Cli { date as "--date DATE" }
-Timing is cli.Cli { through as "--through DATE" }
+SoFar is cli.Cli { through as "--through DATE" }
 
 data Failure { exit_code: u8, message: Text }
 
@@ -49,7 +50,7 @@ fn read_json<T: Json + Owned>(file: cli.File, what: Str) -> T {
 fn run(options: Options) {
   (mill_file, last_day) = match options.command {
     :allotments(mill, only) => (mill, only.date)
-    :timing(mill, until) => (mill, until.through)
+    :timing(mill, until) | :visits(mill, until) => (mill, until.through)
   }
 
   mill = read_json<Mill>(mill_file, "mill")
@@ -69,6 +70,7 @@ fn run(options: Options) {
     :allotments(_, _) =>
       reports.allotments(if last_day is none { days[..] } else { days.last_items(1) })
     :timing(_, _) => reports.timing(season.outcomes())
+    :visits(_, _) => reports.visits(season.visits())
   }
 
   print(report, options.csv)

@@ -1,7 +1,8 @@
-// Lays out the daily allotments and the gains from timing, for a terminal or a spreadsheet.
+// Lays out the daily allotments, the gains from timing and the harvesters' visits, for a terminal
+// or a spreadsheet.
 import csv
 import unicode
-import ./season { DayReport, Outcome }
+import ./season { DayReport, Outcome, Visit }
 
 // The first row is the header. The first `label_columns` hold words, and the rest hold numbers.
 pub type Table { rows: List<List<Text>>, label_columns: Size }
@@ -47,6 +48,22 @@ pub fn timing(outcomes: [Outcome]) -> Table {
   }
 
   Table { rows, label_columns: 2 }
+}
+
+pub fn visits(all: [Visit]) -> Table {
+  var rows: List<List<Text>> = [["group", "grower", "from", "to", "round", "loads"]]
+  for visit in all {
+    rows.push([
+      visit.group,
+      visit.grower,
+      "{visit.from}",
+      "{visit.to}",
+      "{visit.round}",
+      "{visit.loads}",
+    ])
+  }
+
+  Table { rows, label_columns: 4 }
 }
 
 pub fn Table.aligned(self) -> Text {
