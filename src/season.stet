@@ -285,7 +285,7 @@ pub fn Season.requests(self) -> List<Request> {
   for group, machines in @harvesters {
     harvester = machines else continue
     for farm, schedule in take harvester.plan(farms_of(@members, harvester), @room(group)) {
-      requests[harvester.first + farm].schedule = schedule
+      requests[harvester.first + farm].schedule = Frozen.of(schedule)
     }
   }
 

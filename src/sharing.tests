@@ -77,7 +77,10 @@ test "progress is compared exactly in the largest crops" {
 fn in_rounds(count: Rounds, requests: [Request]) -> List<Request> {
   farms = requests.map(request => request.account)
   schedules = rounds.schedules(farms, rounds.route(farms, count, Stop { round: 1, farm: 0 }, 1_000))
-  List.filled_by(requests.size, at => Request { ..requests[at], schedule: schedules[at] })
+  List.filled_by(requests.size, at => Request {
+    ..requests[at],
+    schedule: Frozen.of(schedules[at]),
+  })
 }
 
 test "round loads follow the route" {

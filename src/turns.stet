@@ -13,7 +13,7 @@ const progress_scale = 1_000_000_000_000_000_000
 
 // The turn of the load that has `ahead` others before it in the grower's queue. They have a
 // schedule if their group is in rounds.
-pub fn turn(account: Account, schedule: Schedule?, grower: Size, ahead: Loads) -> Turn {
+pub fn turn(account: Account, schedule: Frozen<Schedule>?, grower: Size, ahead: Loads) -> Turn {
   require ahead < account.left()
 
   Turn {
@@ -32,23 +32,21 @@ pub fn turn(account: Account, schedule: Schedule?, grower: Size, ahead: Loads) -
 //
 // A round load is measured through the whole group's crop, so the group competes as one grower, and
 // its own loads come up in the order of its route.
-fn progress(account: Account, schedule: Schedule?, ahead: Loads) -> Int {
+fn progress(account: Account, schedule: Frozen<Schedule>?, ahead: Loads) -> Int {
   require ahead < account.left()
 
-  if schedule is some(group) and account.is_round_load(ahead) {
-    return middle_of_next(group.place(account.done(ahead)), group.crop)
+  (done, crop) = if schedule is some(group) and account.is_round_load(ahead) {
+    (group.place(account.done(ahead)), group.crop)
+  } else {
+    skipped = if account.priority(ahead) is :choice { 0 } else { account.owed.choice }
+    (account.delivered + skipped + ahead, account.estimate)
   }
 
-  skipped = if account.priority(ahead) is :choice { 0 } else { account.owed.choice }
-  middle_of_next(account.delivered + skipped + ahead, account.estimate)
-}
-
-fn middle_of_next(done: Int, crop: Loads) -> Int {
   (2 * done + 1).mul_div(progress_scale, crop, :floor) else panic("a load is within its crop")
 }
 
 // A grower's loads come up in the order of their queue, so only the first needs a place in line.
-pub proof fn turns_rise(account: Account, schedule: Schedule?, grower: Size, ahead: Loads) {
+pub proof fn turns_rise(account: Account, schedule: Frozen<Schedule>?, grower: Size, ahead: Loads) {
   require 0 < ahead < account.left()
 
   claim turn(account, schedule, grower, ahead - 1) <= turn(account, schedule, grower, ahead)
