@@ -1,6 +1,7 @@
 // What the order of turns means for a grower who is kept waiting. These are worded from the
-// accounts alone, so a mistake in how a turn is worked out can't hide in them.
-import ./accounts { Account }
+// accounts and the schedules alone, so a mistake in how a turn is worked out can't hide in them.
+import ./accounts { Account, Loads }
+import ./rounds { Schedule }
 import ./sharing { Capacity, Request, allot, is_passed_over }
 import ./turns
 
@@ -53,7 +54,8 @@ pub proof fn urgent_loads_go_first(requests: [Request], capacity: Capacity, me: 
 }
 
 // Nobody takes my place with a load of the same kind that puts them further through their crop than
-// my next would put me. If it would put us level, they're listed before me.
+// my next would put me. If it would put us level, they're listed before me. For a round
+// load, the crop is the whole group's.
 pub proof fn growers_advance_together(
   requests: [Request],
   capacity: Capacity,
@@ -66,16 +68,18 @@ pub proof fn growers_advance_together(
   spec allotted = allot(requests, capacity)
   spec mine = requests[me].account
   spec theirs = requests[other].account
-  spec my_next = half_loads_done(mine, allotted[me])
-  spec their_last = half_loads_done(theirs, allotted[other] - 1)
+  spec my_next = half_loads_done(requests[me], allotted[me])
+  spec my_crop = crop(requests[me], allotted[me])
+  spec their_last = half_loads_done(requests[other], allotted[other] - 1)
+  spec their_crop = crop(requests[other], allotted[other] - 1)
   claim if is_passed_over(requests, capacity, allotted, me, other)
       and rank(mine, allotted[me]) == rank(theirs, allotted[other] - 1)
       and (allotted[me] < mine.cut) == (allotted[other] <= theirs.cut) {
-    their_last * mine.estimate < my_next * theirs.estimate
-      or (their_last * mine.estimate == my_next * theirs.estimate and other < me)
+    their_last * my_crop < my_next * their_crop
+      or (their_last * my_crop == my_next * their_crop and other < me)
   } by {
-    turns.rounding_keeps_order(their_last, theirs.estimate, my_next, mine.estimate)
-    turns.rounding_keeps_ties(their_last, theirs.estimate, my_next, mine.estimate)
+    turns.rounding_keeps_order(their_last, their_crop, my_next, my_crop)
+    turns.rounding_keeps_ties(their_last, their_crop, my_next, my_crop)
   }
 }
 
@@ -90,7 +94,19 @@ spec fn rank(account: Account, ahead: Int) -> Int {
 
 // How much of the crop is done at the middle of that load. What was missed by choice counts as
 // done, until it comes up again.
-spec fn half_loads_done(account: Account, ahead: Int) -> Int {
+spec fn half_loads_done(request: Request, ahead: Int) -> Int {
+  account = request.account
   skipped = if rank(account, ahead) == 4 { 0 } else { account.owed.choice }
-  2 * (account.delivered + skipped + ahead) + 1
+  done = account.delivered + skipped + ahead
+  2 * (if schedule_for(request, ahead) is some(group) { group.place(done) } else { done }) + 1
+}
+
+spec fn crop(request: Request, ahead: Int) -> Loads {
+  schedule_for(request, ahead)?.crop else request.account.estimate
+}
+
+// Rounds govern only ordinary loads that are standing.
+spec fn schedule_for(request: Request, ahead: Int) -> Frozen<Schedule>? {
+  account = request.account
+  if account.cut <= ahead and rank(account, ahead) == 3 { request.schedule } else { none }
 }

@@ -32,12 +32,23 @@ pub data Stint { stop: Stop, from: Loads, until: Loads, others: Loads }
 
 // The stints that make up the next `room` round loads, or all that remain, for a harvester that's
 // at `start`.
-pub fn route(farms: [Account], rounds: Rounds, start: Stop, room: Loads) -> List<Stint> {
+fn route(farms: [Account], rounds: Rounds, start: Stop, room: Loads) -> List<Stint> {
+  claim never_go_back(result)
+  claim every stint in result { stint.others + stint.until <= all_estimates(farms) }
+
   var done = farms.map(farm => farm.done())
   var all_done = done.sum(loads => Int(loads))
   goal = min(all_done + room, crop_of(farms))
   var stints = List<Stint>(), stop = start
   while all_done < goal {
+    invariant never_go_back(stints)
+    invariant every stint in stints {
+      stint.stop.farm < done.size
+        and stint.until <= done[stint.stop.farm]
+        and stint.others <= all_done - done[stint.stop.farm]
+        and stint.others + stint.until <= goal
+    }
+
     from = done[stop.farm]
     until = min(part(farms[stop.farm].estimate, stop.round, rounds), from + goal - all_done)
     if from < until {
@@ -52,24 +63,71 @@ pub fn route(farms: [Account], rounds: Rounds, start: Stop, room: Loads) -> List
   stints
 }
 
+// From one stint at a farm to a later one, neither it nor the others have done any less.
+spec fn never_go_back(stints: [Stint]) -> Bool {
+  every at, later in stints {
+    every earlier in 0..at {
+      if stints[earlier].stop.farm == later.stop.farm { later.is_after(stints[earlier]) }
+    }
+  }
+}
+
+spec fn Stint.is_after(self, earlier: Stint) -> Bool {
+  earlier.until <= @until and earlier.others <= @others
+}
+
 // All of a group's estimates.
-pub fn crop_of(farms: [Account]) -> Int { farms.sum(farm => Int(farm.estimate)) }
+fn crop_of(farms: [Account]) -> Int { farms.sum(farm => Int(farm.estimate)) }
+
+spec fn all_estimates(farms: [Account]) -> Int { farms.sum(farm => farm.estimate) }
 
 // Where one grower's round loads come among their group's, today. `crop` is the whole group's.
 pub type Schedule { pub readonly crop: Loads, stints: List<Stint> = [] }
+  claim every at, later in @stints {
+    every earlier in 0..at { later.is_after(@stints[earlier]) }
+  }
+  claim every stint in @stints { stint.others + stint.until <= @crop }
 
 // Divides a route among its farms.
-pub fn schedules(farms: [Account], stints: [Stint]) -> List<Schedule> {
+fn schedules(farms: [Account], stints: [Stint]) -> List<Schedule> {
+  proved require never_go_back(stints)
+  proved require every stint in stints { stint.others + stint.until <= all_estimates(farms) }
+
+  claim result.size == farms.size
+    and every schedule in result { schedule.crop == all_estimates(farms) }
+
   var all = List.filled(farms.size, Schedule { crop: crop_of(farms) })
-  for stint in stints { all[stint.stop.farm].stints.push(stint) }
+  for at, stint in stints {
+    invariant every schedule in all { schedule.crop == all_estimates(farms) }
+    invariant every farm, schedule in all {
+      every earlier in schedule.stints {
+        every later in at..stints.size {
+          if stints[later].stop.farm == farm { stints[later].is_after(earlier) }
+        }
+      }
+    }
+
+    all[stint.stop.farm].stints.push(stint)
+  }
+
   all
 }
 
 // How many loads the group has done when the harvester comes to the round load that follows this
 // grower's first `done`. One that it can't reach today comes after them all.
 internal fn Schedule.place(self, done: Loads) -> Int {
+  claim never panics
+  claim done <= result <= @crop + done
+
   at = @stints.partition_point(stint => stint.until <= done)
-  if @stints.get(at) is some(stint) { stint.others + done } else { @crop }
+  if @stints.get(at) is some(stint) { stint.others + done } else { @crop + done }
+}
+
+// A grower's round loads come in the order of their queue.
+pub proof fn places_rise(schedule: Schedule, earlier: Loads, later: Loads) {
+  require earlier <= later
+
+  claim schedule.place(later) - schedule.place(earlier) >= later - earlier
 }
 
 // All the round loads that were allotted at one stop, and the first and last days that had any.

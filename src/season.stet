@@ -71,11 +71,23 @@ pub type Season {
   claim @group_capacities.size == @groups.size
   claim every member in @members { member.group < @groups.size }
 
+  // A group has a harvester if it's in rounds, whose farms are just that group's members.
+  claim @harvesters.size == @groups.size and every group, machines in @harvesters {
+    machines?.rounds == @groups[group].rounds
+      and if machines is some(harvester) { serves(harvester, group, @members) } else { true }
+  }
+
   // Going back to the day's opening account loses no delivery, and no load that was missed.
   claim @opening_accounts.size == @members.size and every at, member in @members {
     member.account.delivered == @opening_accounts[at].delivered
       and member.account.has_same_debts(@opening_accounts[at])
   }
+
+spec fn serves(harvester: Harvester, group: Int, members: [Member]) -> Bool {
+  harvester.first <= harvester.end <= members.size and every at, member in members {
+    (member.group == group) == (harvester.first <= at < harvester.end)
+  }
+}
 
 pub fn Season.new(mill: Mill) -> Season fails CalendarError | NameError | TooMuchCane {
   // Every grower starts in their own group, with their whole crop still to deliver.
@@ -99,6 +111,12 @@ pub fn Season.new(mill: Mill) -> Season fails CalendarError | NameError | TooMuc
 
   var members = List<Member>(), harvesters = List<Harvester?>()
   for position, group in mill.groups {
+    invariant harvesters.size == position and every member in members { member.group < position }
+    invariant every earlier, machines in harvesters {
+      machines?.rounds == mill.groups[earlier].rounds
+        and if machines is some(harvester) { serves(harvester, earlier, members) } else { true }
+    }
+
     if group.rounds is not none and group.growers.sum(grower => Int(grower.estimate)) > most_loads {
       fail TooMuchCane { group: group.name }
     }
@@ -230,16 +248,24 @@ fn Season.largest_estimate(self, at: Size) -> Loads {
   most_loads - (crop - @members[at].account.estimate)
 }
 
-// Whether the notice's name is known, and its figure fits the grower's account.
+// Whether the notice's name is known, and its figure fits the grower's account and their group.
 spec fn Season.agrees_with(self, notice: Notice) -> Bool {
   match notice {
     :cut(news) => @account_of(news.grower) is some(account)
       and account.delivered + news.loads <= account.estimate
-    :estimate(news) =>
-      @account_of(news.grower) is some(account) and account.delivered + account.cut <= news.loads
+    :estimate(news) => @account_of(news.grower) is some(account)
+      and account.delivered + account.cut <= news.loads
+      and @grower_names.find(news.grower) is some(at)
+      and @can_grow_by(@members[at].group, news.loads - account.estimate)
     :mill_capacity(_) => true
     :group_capacity(news) => @group_names.find(news.group) is not none
   }
+}
+
+spec fn Season.can_grow_by(self, group: Size, loads: Int) -> Bool {
+  harvester = @harvesters[group] else return true
+  @members[harvester.first..harvester.end].sum(member => member.account.estimate) + loads
+    <= 1_000_000_000
 }
 
 spec fn Season.account_of(self, grower: Text) -> Account? {

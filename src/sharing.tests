@@ -1,5 +1,5 @@
 import ./accounts { Missed }
-import ./rounds { Rounds, Stop }
+import ./rounds { Harvester, Rounds }
 
 // A grower who has had some allotments, and asks for all that's left.
 fn grower(
@@ -76,7 +76,7 @@ test "progress is compared exactly in the largest crops" {
 // The same growers, as a group whose harvester is about to set out.
 fn in_rounds(count: Rounds, requests: [Request]) -> List<Request> {
   farms = requests.map(request => request.account)
-  schedules = rounds.schedules(farms, rounds.route(farms, count, Stop { round: 1, farm: 0 }, 1_000))
+  schedules = Harvester.new(count, 0, farms.size).plan(farms, 1_000)
   List.filled_by(requests.size, at => Request {
     ..requests[at],
     schedule: Frozen.of(schedules[at]),

@@ -14,7 +14,7 @@ const progress_scale = 1_000_000_000_000_000_000
 // The turn of the load that has `ahead` others before it in the grower's queue. They have a
 // schedule if their group is in rounds.
 pub fn turn(account: Account, schedule: Frozen<Schedule>?, grower: Size, ahead: Loads) -> Turn {
-  require ahead < account.left()
+  require ahead < account.left(), is_within(account, schedule)
 
   Turn {
     is_standing: ahead >= account.cut,
@@ -22,6 +22,11 @@ pub fn turn(account: Account, schedule: Frozen<Schedule>?, grower: Size, ahead: 
     progress: progress(account, schedule, ahead),
     grower,
   }
+}
+
+// A grower's crop is part of their group's.
+pub fn is_within(account: Account, schedule: Frozen<Schedule>?) -> Bool {
+  if schedule is some(group) { account.estimate <= group.crop } else { true }
 }
 
 // How far through the crop the middle of that load is. Measuring at the middle favors neither large
@@ -33,7 +38,7 @@ pub fn turn(account: Account, schedule: Frozen<Schedule>?, grower: Size, ahead: 
 // A round load is measured through the whole group's crop, so the group competes as one grower, and
 // its own loads come up in the order of its route.
 fn progress(account: Account, schedule: Frozen<Schedule>?, ahead: Loads) -> Int {
-  require ahead < account.left()
+  require ahead < account.left(), is_within(account, schedule)
 
   (done, crop) = if schedule is some(group) and account.is_round_load(ahead) {
     (group.place(account.done(ahead)), group.crop)
@@ -47,9 +52,13 @@ fn progress(account: Account, schedule: Frozen<Schedule>?, ahead: Loads) -> Int 
 
 // A grower's loads come up in the order of their queue, so only the first needs a place in line.
 pub proof fn turns_rise(account: Account, schedule: Frozen<Schedule>?, grower: Size, ahead: Loads) {
-  require 0 < ahead < account.left()
+  require 0 < ahead < account.left(), is_within(account, schedule)
 
   claim turn(account, schedule, grower, ahead - 1) <= turn(account, schedule, grower, ahead)
+
+  if schedule is some(group) {
+    rounds.places_rise(group, account.done(ahead - 1), account.done(ahead))
+  }
 }
 
 // Rounding progress never puts two fractions of crops in the wrong order.
