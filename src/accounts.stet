@@ -84,8 +84,18 @@ pub fn Account.is_round_load(self, ahead: Loads) -> Bool {
 // The loads that count toward a part, once the first `allotted` in the queue are allotted. That's
 // the whole crop, except for the round loads that remain.
 pub fn Account.done(self, allotted: Loads = 0) -> Loads {
+  claim result == @estimate - @round_loads_from(allotted)
+
   front = max(allotted, max(@cut, @owed.stoppage + @owed.field))
   min(@delivered + front + @owed.choice, @estimate)
+}
+
+// How many loads in the queue, from that one on, are ordinary and standing.
+spec fn Account.round_loads_from(self, ahead: Loads) -> Int {
+  decreases @estimate - ahead
+
+  if ahead >= @left() { return 0 }
+  @round_loads_from(ahead + 1) + if ahead >= @cut and @priority(ahead) == :ordinary { 1 } else { 0 }
 }
 
 // How many of the first `loads` in the queue make up for missed ones.

@@ -1,7 +1,7 @@
 // What the order of turns means for a grower who is kept waiting. These are worded from the
 // accounts and the schedules alone, so a mistake in how a turn is worked out can't hide in them.
 import ./accounts { Account, Loads }
-import ./rounds { Schedule }
+import ./rounds { Outset, Schedule, Stop }
 import ./sharing { Capacity, Request, allot, is_passed_over }
 import ./turns
 
@@ -80,6 +80,58 @@ pub proof fn growers_advance_together(
   } by {
     turns.rounding_keeps_order(their_last, their_crop, my_next, my_crop)
     turns.rounding_keeps_ties(their_last, their_crop, my_next, my_crop)
+  }
+}
+
+// The next two are about a day of a group in rounds, whose harvester ends it at `stop`. Closing a
+// day is claimed to meet their `require`.
+//
+// If the day opens on my visit, nobody else gets a round load unless my part is finished too. Nor
+// is any later visit of mine left unfinished by the time that the harvester has moved on.
+pub proof fn my_visit_is_not_cut_short(outset: Outset, stop: Stop, allotted: [Loads], mine: Stop) {
+  require outset.ends_at(stop, allotted),
+    allotted.size == outset.farms.size,
+    mine.farm < allotted.size
+
+  spec account = outset.farms[mine.farm]
+  spec is_finished = account.done(allotted[mine.farm]) * outset.rounds
+    >= account.estimate * min(mine.round, outset.rounds)
+  claim every other, theirs in outset.farms {
+    if mine == outset.start
+        and other != mine.farm
+        and theirs.done(allotted[other]) > theirs.done() {
+      is_finished
+    }
+  }
+
+  claim if not mine.is_before(outset.start) and mine.is_before(stop) { is_finished }
+
+  if mine.round <= stop.round {
+    rounds.parts_grow(account.estimate, mine.round, stop.round, outset.rounds)
+  }
+
+  if mine.round < stop.round {
+    rounds.parts_grow(account.estimate, mine.round, stop.round - 1, outset.rounds)
+  }
+}
+
+// If I got a round load, the harvester came to me today, and before my last load I was still short
+// of my part for the round that it last came in.
+pub proof fn no_load_passes_my_part(outset: Outset, stop: Stop, allotted: [Loads], me: Size) {
+  require outset.ends_at(stop, allotted), allotted.size == outset.farms.size, me < allotted.size
+
+  spec account = outset.farms[me]
+  spec done = account.done(allotted[me])
+  spec round = if stop.is_before(Stop { round: stop.round, farm: me }) {
+    stop.round - 1
+  } else {
+    stop.round
+  }
+
+  claim if done > account.done() {
+    round >= 1
+      and not Stop { round, farm: me }.is_before(outset.start)
+      and (done - 1) * outset.rounds < account.estimate * round
   }
 }
 

@@ -1,4 +1,6 @@
 // Where a group's harvester goes, when it cuts part of one farm and then moves to the next.
+part rounds_terms, rounds_lemmas
+
 import time { Date }
 import ./accounts { Account, Loads }
 
@@ -10,6 +12,8 @@ pub type Round = Int where it >= 1
 
 // How many loads a grower has done when their part for that round is finished.
 fn part(estimate: Loads, round: Round, rounds: Rounds) -> Loads {
+  claim result == whole_part(estimate, round, rounds)
+
   (estimate * min(round, rounds)).ceil_div(rounds)
 }
 
@@ -33,6 +37,13 @@ pub data Stint { stop: Stop, from: Loads, until: Loads, others: Loads }
 // The stints that make up the next `room` round loads, or all that remain, for a harvester that's
 // at `start`.
 fn route(farms: [Account], rounds: Rounds, start: Stop, room: Loads) -> List<Stint> {
+  spec outset = Outset { farms, rounds, start }
+  claim outset.leads_to(result)
+
+  // It fills the room, unless the round loads run out.
+  claim outset.all_after(result, result.size)
+    == min(outset.all_after(result, 0) + room, all_estimates(farms))
+
   claim never_go_back(result)
   claim every stint in result { stint.others + stint.until <= all_estimates(farms) }
 
@@ -41,6 +52,17 @@ fn route(farms: [Account], rounds: Rounds, start: Stop, room: Loads) -> List<Sti
   goal = min(all_done + room, crop_of(farms))
   var stints = List<Stint>(), stop = start
   while all_done < goal {
+    invariant outset.leads_to(stints)
+    invariant not stop.is_before(start)
+    invariant all_done == outset.all_after(stints, stints.size) and all_done <= goal
+    invariant every farm in 0..farms.size {
+      done[farm] == outset.done_after(stints, stints.size, farm)
+    }
+
+    invariant every farm in 0..farms.size {
+      all_done == goal or done[farm] == outset.done_by(stop, farm)
+    }
+
     invariant never_go_back(stints)
     invariant every stint in stints {
       stint.stop.farm < done.size
@@ -57,29 +79,21 @@ fn route(farms: [Account], rounds: Rounds, start: Stop, room: Loads) -> List<Sti
       all_done += until - from
     }
 
-    stop = stop.next(farms.size)
+    next = stop.next(farms.size)
+    prove every farm in 0..farms.size {
+      all_done == goal or done[farm] == outset.done_by(next, farm)
+    } by {
+      moving_on(outset, stop, farm)
+    }
+
+    stop = next
   }
 
   stints
 }
 
-// From one stint at a farm to a later one, neither it nor the others have done any less.
-spec fn never_go_back(stints: [Stint]) -> Bool {
-  every at, later in stints {
-    every earlier in 0..at {
-      if stints[earlier].stop.farm == later.stop.farm { later.is_after(stints[earlier]) }
-    }
-  }
-}
-
-spec fn Stint.is_after(self, earlier: Stint) -> Bool {
-  earlier.until <= @until and earlier.others <= @others
-}
-
 // All of a group's estimates.
 fn crop_of(farms: [Account]) -> Int { farms.sum(farm => Int(farm.estimate)) }
-
-spec fn all_estimates(farms: [Account]) -> Int { farms.sum(farm => farm.estimate) }
 
 // Where one grower's round loads come among their group's, today. `crop` is the whole group's.
 pub type Schedule { pub readonly crop: Loads, stints: List<Stint> = [] }
@@ -88,29 +102,23 @@ pub type Schedule { pub readonly crop: Loads, stints: List<Stint> = [] }
   }
   claim every stint in @stints { stint.others + stint.until <= @crop }
 
-// Divides a route among its farms.
-fn schedules(farms: [Account], stints: [Stint]) -> List<Schedule> {
-  proved require never_go_back(stints)
-  proved require every stint in stints { stint.others + stint.until <= all_estimates(farms) }
+fn Schedule.add(edit self, stint: Stint) {
+  proved require stint.others + stint.until <= @crop
+  proved require every earlier in @stints { stint.is_after(earlier) }
 
-  claim result.size == farms.size
-    and every schedule in result { schedule.crop == all_estimates(farms) }
+  claim @crop == old @crop and @stints == old @stints + [stint]
 
-  var all = List.filled(farms.size, Schedule { crop: crop_of(farms) })
-  for at, stint in stints {
-    invariant every schedule in all { schedule.crop == all_estimates(farms) }
-    invariant every farm, schedule in all {
-      every earlier in schedule.stints {
-        every later in at..stints.size {
-          if stints[later].stop.farm == farm { stints[later].is_after(earlier) }
-        }
+  // It brings its own loads within reach, and moves no others.
+  claim every done: Loads {
+    @place(done)
+      == if (old self).place(done) >= @crop and done < stint.until {
+        stint.others + done
+      } else {
+        (old self).place(done)
       }
-    }
-
-    all[stint.stop.farm].stints.push(stint)
   }
 
-  all
+  @stints.push(stint)
 }
 
 // How many loads the group has done when the harvester comes to the round load that follows this
@@ -121,13 +129,6 @@ internal fn Schedule.place(self, done: Loads) -> Int {
 
   at = @stints.partition_point(stint => stint.until <= done)
   if @stints.get(at) is some(stint) { stint.others + done } else { @crop + done }
-}
-
-// A grower's round loads come in the order of their queue.
-pub proof fn places_rise(schedule: Schedule, earlier: Loads, later: Loads) {
-  require earlier <= later
-
-  claim schedule.place(later) - schedule.place(earlier) >= later - earlier
 }
 
 // All the round loads that were allotted at one stop, and the first and last days that had any.
@@ -146,11 +147,66 @@ pub fn Harvester.new(rounds: Rounds, first: Size, end: Size) -> Harvester {
 }
 
 // It only moves to cut a load, so it's wherever the last one was.
-fn Harvester.stop(self) -> Stop { @stays.last()?.stop else Stop { round: 1, farm: 0 } }
+pub fn Harvester.stop(self) -> Stop { @stays.last()?.stop else Stop { round: 1, farm: 0 } }
 
 // Each farm's schedule, on a day when the group can be allotted at most `room` loads.
 pub fn Harvester.plan(self, farms: [Account], room: Loads) -> List<Schedule> {
-  schedules(farms, route(farms, @rounds, @stop(), room))
+  spec outset = @outset(farms)
+  claim result.size == farms.size
+    and every schedule in result { schedule.crop == all_estimates(farms) }
+
+  // Round loads have their places in the order of the route, and each is what the group has done.
+  claim outset.is_scheduled(route(farms, @rounds, @stop(), room), result)
+  claim every stint in route(farms, @rounds, @stop(), room) {
+    every done in stint.from..stint.until {
+      result[stint.stop.farm].place(done) == stint.others + done
+    }
+  }
+
+  stints = route(farms, @rounds, @stop(), room)
+  var schedules = List.filled(farms.size, Schedule { crop: crop_of(farms) })
+  for at, stint in stints {
+    invariant every schedule in schedules { schedule.crop == all_estimates(farms) }
+    invariant every farm, schedule in schedules {
+      every earlier in schedule.stints {
+        every later in at..stints.size {
+          if stints[later].stop.farm == farm { stints[later].is_after(earlier) }
+        }
+      }
+    }
+
+    invariant every count in 0..=at {
+      outset.all_after(stints, count) <= outset.all_after(stints, at)
+    }
+
+    invariant every count in 0..=at {
+      every farm in 0..farms.size {
+        outset.done_after(stints, count, farm) <= outset.done_after(stints, at, farm)
+      }
+    }
+
+    invariant every farm, schedule in schedules {
+      every done: Loads {
+        if done >= outset.done_after(stints, at, farm) { schedule.place(done) >= schedule.crop }
+      }
+    }
+
+    invariant every count in 0..=at {
+      every farm, schedule in schedules {
+        every done: Loads { outset.is_placed(stints, count, farm, schedule, done) }
+      }
+    }
+
+    invariant every earlier in 0..at {
+      every done in stints[earlier].from..stints[earlier].until {
+        schedules[stints[earlier].stop.farm].place(done) == stints[earlier].others + done
+      }
+    }
+
+    schedules[stint.stop.farm].add(stint)
+  }
+
+  schedules
 }
 
 // Follows that plan as far as the last round load in the farms' allotments, and stays there.
@@ -161,7 +217,23 @@ pub fn Harvester.follow_plan(
   allotted: [Loads],
   date: Date,
 ) {
-  for stint in route(farms, @rounds, @stop(), room) {
+  proved require allotted.size == farms.size and allotted.sum() <= room
+  proved require @plan(farms, room) returns _ and are_in_order(farms, @plan(farms, room), allotted)
+
+  spec outset = (old self).outset(farms)
+  claim outset.ends_at(@stop(), allotted)
+  claim (@rounds, @first, @end) == (old @rounds, old @first, old @end)
+
+  stints = route(farms, @rounds, @stop(), room)
+  proof allotted_along_route(outset, stints, @plan(farms, room), allotted, room)
+  for at, stint in stints {
+    invariant if at == 0 {
+      @stop() == outset.start
+    } else {
+      @stop() == stints[at - 1].stop
+        and outset.done_with(allotted, @stop().farm) > stints[at - 1].from
+    }
+
     farm = stint.stop.farm
     loads = min(stint.until, farms[farm].done(allotted[farm])) - stint.from
     if loads <= 0 { break }

@@ -46,7 +46,7 @@ test "a group with no round loads has no route" {
 
 test "each round load has its place among the group's, and those beyond the route come last" {
   farms = untouched([4, 6])
-  [ann, bob] = schedules(farms, route(farms, 2, first_stop, 9)) else panic("there are two farms")
+  [ann, bob] = Harvester.new(2, 0, 2).plan(farms, 9) else panic("there are two farms")
   expect List.filled_by(4, done => ann.place(done)) == [0, 1, 8, 13]
   expect List.filled_by(6, done => bob.place(done)) == [2, 3, 4, 5, 6, 7]
 }

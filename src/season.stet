@@ -5,7 +5,7 @@ import ./accounts { Account, Loads, Missed, most_loads }
 import ./calendar { CalendarError, CrushingDay, Percent, Period, Reading, Sweetness }
 import ./names { NameError, Names }
 import ./notices { GrowerLoads, Notice, NoticeError }
-import ./rounds { Harvester, Round, Rounds }
+import ./rounds { Harvester, Round, Rounds, Stop }
 import ./setbacks {
   MoreThanAllotted, Setback, are_possible, arrivals, group_left, mill_left, missed_loads,
 }
@@ -109,12 +109,29 @@ pub fn Season.new(mill: Mill) -> Season fails CalendarError | NameError | TooMuc
       and result.tonnes_per_load == mill.tonnes_per_load
   }
 
+  // Each harvester starts at its first farm, and its group's crop is within the limit.
+  claim if succeeds {
+    every group, machines in result.harvesters {
+      if machines is some(harvester) {
+        harvester.stop() == Stop { round: 1, farm: 0 }
+          and mill.groups[group].growers.sum(grower => grower.estimate) <= 1_000_000_000
+      }
+    }
+  }
+
   var members = List<Member>(), harvesters = List<Harvester?>()
   for position, group in mill.groups {
     invariant harvesters.size == position and every member in members { member.group < position }
     invariant every earlier, machines in harvesters {
       machines?.rounds == mill.groups[earlier].rounds
         and if machines is some(harvester) { serves(harvester, earlier, members) } else { true }
+    }
+
+    invariant every earlier, machines in harvesters {
+      if machines is some(harvester) {
+        harvester.stays.is_empty()
+          and mill.groups[earlier].growers.sum(grower => grower.estimate) <= most_loads
+      }
     }
 
     if group.rounds is not none and group.growers.sum(grower => Int(grower.estimate)) > most_loads {
@@ -302,6 +319,13 @@ pub fn Season.requests(self) -> List<Request> {
       and member.account.delivered + result[at].ready == member.account.estimate
   }
 
+  // Only the growers of a group in rounds have schedules, and those are their harvester's plan.
+  claim every at, member in @members {
+    if @groups[member.group].rounds is none { result[at].schedule is none }
+  }
+
+  claim every group in 0..@groups.size { @has_plan(group, result) }
+
   var requests = @members.map(member => Request {
     group: member.group,
     account: member.account,
@@ -309,13 +333,49 @@ pub fn Season.requests(self) -> List<Request> {
   })
 
   for group, machines in @harvesters {
+    invariant every at, member in @members {
+      (requests[at].group, requests[at].account) == (member.group, member.account)
+        and member.account.delivered + requests[at].ready == member.account.estimate
+        and (@groups[member.group].rounds is not none or requests[at].schedule is none)
+    }
+
+    invariant every earlier in 0..group { @has_plan(earlier, requests) }
+
     harvester = machines else continue
-    for farm, schedule in take harvester.plan(farms_of(@members, harvester), @room(group)) {
+    plan = harvester.plan(farms_of(@members, harvester), @room(group))
+    spec before = requests
+    spec schedules = plan
+    for farm, schedule in take plan {
+      invariant requests.size == before.size and every at, request in requests {
+        if harvester.first <= at < harvester.first + farm {
+          (request.group, request.account, request.ready)
+              == (before[at].group, before[at].account, before[at].ready)
+            and request.schedule is some(given)
+            and given == schedules[at - harvester.first]
+        } else {
+          request == before[at]
+        }
+      }
+
       requests[harvester.first + farm].schedule = Frozen.of(schedule)
     }
   }
 
   requests
+}
+
+// Whether the group's requests carry its harvester's plan for today.
+spec fn Season.has_plan(self, group: Size, requests: [Request]) -> Bool {
+  harvester = @harvesters[group] else return true
+  farms = @farms(harvester)
+  harvester.plan(farms, @room(group)) returns _
+    and every farm, planned in harvester.plan(farms, @room(group)) {
+      requests[harvester.first + farm].schedule is some(schedule) and schedule == planned
+    }
+}
+
+spec fn Season.farms(self, harvester: Harvester) -> [Account] {
+  @members[harvester.first..harvester.end].map(member => member.account)
 }
 
 // The most loads that the group can be allotted today.
@@ -394,6 +454,13 @@ pub fn Season.close_day(edit self, setbacks: [Setback] = []) -> DayReport
       }
   }
 
+  // The round loads follow each harvester's route, and it stays where the last one was allotted.
+  claim if succeeds {
+    every group, machines in @harvesters {
+      before.has_moved(group, machines, before.deliveries(setbacks))
+    }
+  }
+
   // On a day without setbacks, everything that was allotted is delivered.
   claim if setbacks.is_empty() and before.today() is not none {
     succeeds and every delivery in result.deliveries { delivery.missed == Missed {} }
@@ -448,12 +515,50 @@ pub fn Season.close_day(edit self, setbacks: [Setback] = []) -> DayReport
 
 // A harvester goes by what was allotted, whether or not it was delivered.
 fn Season.move_harvesters(edit self, deliveries: [Delivery], date: Date) {
+  proved require @today() is not none
+  proved require @requests() returns _ and sharing.allot(@requests(), @capacity()) returns _
+  proved require deliveries.map(delivery => delivery.allotment.loads)
+    == sharing.allot(@requests(), @capacity())
+
+  spec before = old self
+  claim identical(self, Season { ..before, harvesters: @harvesters })
+  claim every group, machines in @harvesters { before.has_moved(group, machines, deliveries) }
+
   for group in 0..@harvesters.size {
+    invariant identical(self, Season { ..before, harvesters: @harvesters })
+    invariant every other, machines in @harvesters {
+      if other < group {
+        before.has_moved(other, machines, deliveries)
+      } else {
+        machines == before.harvesters[other]
+      }
+    }
+
     room = @room(group)
     edit harvester = @harvesters[group] else continue
     allotted = deliveries[harvester.first..harvester.end].map(delivery => delivery.allotment.loads)
-    harvester.follow_plan(farms_of(@members, harvester), room, allotted, date)
+    farms = farms_of(@members, harvester)
+    prove before.has_plan(group, before.requests())
+    prove farms == before.farms(harvester)
+    proof sharing.round_loads_go_in_order(
+      before.requests(),
+      before.capacity(),
+      group,
+      harvester.first,
+      farms,
+      harvester.plan(farms, room),
+    )
+    prove allotted
+      == sharing.allot(before.requests(), before.capacity())[harvester.first..harvester.end]
+    harvester.follow_plan(farms, room, allotted, date)
   }
+}
+
+// Whether the round loads in the group's allotments are just those that its route leads to.
+spec fn Season.has_moved(self, group: Size, moved: Harvester?, deliveries: [Delivery]) -> Bool {
+  harvester = @harvesters[group] else return moved is none
+  allotted = deliveries[harvester.first..harvester.end].map(delivery => delivery.allotment.loads)
+  moved is some(after) and harvester.outset(@farms(harvester)).ends_at(after.stop(), allotted)
 }
 
 // What the setbacks leave of today's allotments, for each member.

@@ -171,6 +171,72 @@ pub proof fn one_fewer(a: [Request], b: [Request], fewer: [Int], more: [Int], gr
   claim group_total(b, fewer, a[grower].group) < group_total(a, more, a[grower].group)
 }
 
+// A group's round loads are allotted in the order of its schedules, and within both capacities. Its
+// growers' requests are side by side, from `first` on.
+pub proof fn round_loads_go_in_order(
+  requests: [Request],
+  capacity: Capacity,
+  group: Size,
+  first: Size,
+  farms: [Account],
+  schedules: [Schedule],
+) {
+  spec end = first + farms.size
+
+  require every request in requests { request.group < capacity.groups.size }
+  require group < capacity.groups.size, end <= requests.size, schedules.size == farms.size
+  require every at, request in requests { (request.group == group) == (first <= at < end) }
+  require every farm, account in farms {
+    requests[first + farm].account == account
+      and requests[first + farm].ready == account.left()
+      and requests[first + farm].schedule is some(schedule)
+      and schedule == schedules[farm]
+      and schedule.crop == schedules[0].crop
+  }
+
+  require allot(requests, capacity) returns _
+
+  spec all = allot(requests, capacity)
+  spec allotted = all[first..end]
+  claim rounds.are_in_order(farms, schedules, allotted)
+  claim allotted.sum() <= min(capacity.mill, capacity.groups[group])
+
+  range_total(requests, all, group, first, end)
+  prove every waiter, mine in farms {
+    every served, theirs in farms {
+      if mine.done(allotted[waiter]) < mine.estimate
+          and theirs.done(allotted[served]) > theirs.done() {
+        schedules[served].place(theirs.done(allotted[served]) - 1)
+          <= schedules[waiter].place(mine.done(allotted[waiter]))
+      }
+    }
+  } by {
+    prove is_passed_over(requests, capacity, all, first + waiter, first + served)
+    prove requests[first + served].turn(first + served, allotted[served] - 1)
+      <= requests[first + waiter].turn(first + waiter, allotted[waiter])
+    prove mine.is_round_load(allotted[waiter]) and theirs.is_round_load(allotted[served] - 1)
+    prove theirs.done(allotted[served]) - 1 == theirs.done(allotted[served] - 1)
+    turns.rounding_keeps_order(
+      2 * schedules[served].place(theirs.done(allotted[served] - 1)) + 1,
+      schedules[0].crop,
+      2 * schedules[waiter].place(mine.done(allotted[waiter])) + 1,
+      schedules[0].crop,
+    )
+  }
+}
+
+proof fn range_total(requests: [Request], allotted: [Loads], group: Int, first: Int, end: Int) {
+  require 0 <= first <= end <= requests.size, allotted.size == requests.size
+  require every at, request in requests { (request.group == group) == (first <= at < end) }
+
+  claim group_total(requests, allotted, group) == allotted[first..end].sum()
+
+  prove every count in 0..=requests.size {
+    range_list(0, count).sum(grower => in_group(requests, allotted, group, grower))
+      == allotted[min(first, count)..min(end, count)].sum()
+  }
+}
+
 // Whether this is the turn of a grower's first load that's ready and not yet allotted.
 spec fn is_next(requests: [Request], allotted: [Loads], waiting: Turn) -> Bool {
   grower = waiting.grower
