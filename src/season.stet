@@ -525,7 +525,6 @@ fn Season.move_harvesters(edit self, deliveries: [Delivery], date: Date) {
   claim every group, machines in @harvesters { before.has_moved(group, machines, deliveries) }
 
   for group in 0..@harvesters.size {
-    invariant identical(self, Season { ..before, harvesters: @harvesters })
     invariant every other, machines in @harvesters {
       if other < group {
         before.has_moved(other, machines, deliveries)

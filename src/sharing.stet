@@ -211,7 +211,6 @@ pub proof fn round_loads_go_in_order(
       }
     }
   } by {
-    prove is_passed_over(requests, capacity, all, first + waiter, first + served)
     prove requests[first + served].turn(first + served, allotted[served] - 1)
       <= requests[first + waiter].turn(first + waiter, allotted[waiter])
     prove mine.is_round_load(allotted[waiter]) and theirs.is_round_load(allotted[served] - 1)
