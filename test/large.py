@@ -1,7 +1,8 @@
 #!/usr/bin/env python3
 # Runs a season as large as a big mill's through the built program: 5,000 growers in 100 groups, and
-# 360,000 loads, with rain, breakdowns and stoppages. Checks the rules on what it prints.
-import csv, datetime, io, json, os, random, subprocess
+# 360,000 loads, with rain, breakdowns and stoppages. Checks the rules on what it prints. Then it
+# does the same with most of the groups in rounds.
+import csv, datetime, io, json, math, os, random, subprocess
 from collections import Counter
 from decimal import Decimal
 
@@ -40,25 +41,62 @@ for number in range(170):
         setbacks.append({"type": "rain"})
     diary.append({"date": day(number), "setbacks": setbacks})
 
-for name, contents in [("mill.json", mill), ("diary.json", diary)]:
-    with open(name, "w") as file:
-        json.dump(contents, file)
-
-by_day, by_group, by_grower = Counter(), Counter(), Counter()
-for row in report("allotments"):
-    by_day[row["date"]] += int(row["allotted"])
-    by_group[row["date"], row["group"]] += int(row["allotted"])
-    by_grower[row["grower"]] += int(row["delivered"])
-
 capacities = {group["name"]: group["capacity"] for group in groups}
 estimates = {grower["name"]: grower["estimate"] for group in groups for grower in group["growers"]}
-assert max(by_day.values()) == MILL_CAPACITY
-assert all(loads <= capacities[group] for (_, group), loads in by_group.items())
-assert by_grower == estimates
 
-timing = report("timing")
-assert sum(Decimal(row["gain"]) for row in timing) == 0
+
+# Returns the allotments and the timing report.
+def run_season():
+    for name, contents in [("mill.json", mill), ("diary.json", diary)]:
+        with open(name, "w") as file:
+            json.dump(contents, file)
+
+    allotments, timing = report("allotments"), report("timing")
+    by_day, by_group, by_grower = Counter(), Counter(), Counter()
+    for row in allotments:
+        by_day[row["date"]] += int(row["allotted"])
+        by_group[row["date"], row["group"]] += int(row["allotted"])
+        by_grower[row["grower"]] += int(row["delivered"])
+
+    assert max(by_day.values()) == MILL_CAPACITY
+    assert all(loads <= capacities[group] for (_, group), loads in by_group.items())
+    assert by_grower == estimates
+    assert sum(Decimal(row["gain"]) for row in timing) == 0
+    return allotments, timing
+
+
+_, timing = run_season()
 
 # Sweetness ranges over five points, yet everyone's average is within a twentieth of a point.
 averages = [Decimal(row["sweetness"]) for row in timing]
 assert max(averages) - min(averages) <= Decimal("0.05"), (min(averages), max(averages))
+
+for number, group in enumerate(groups):
+    if number % 5:
+        group["rounds"] = [1, 4, 7, 100][number % 5 - 1]
+
+allotments, _ = run_season()
+
+# With no cut cane and no new estimates, each visit is for exactly one part, whatever is lost.
+expected = []
+for group in groups:
+    rounds = group.get("rounds", 0)
+    for k in range(1, rounds + 1):
+        for grower in group["growers"][:: 1 if k % 2 else -1]:
+            before, after = (math.ceil(grower["estimate"] * n / rounds) for n in (k - 1, k))
+            if after > before:
+                expected.append((group["name"], grower["name"], k, after - before))
+
+visits = report("visits")
+assert [(row["group"], row["grower"], int(row["round"]), int(row["loads"])) for row in visits] == expected
+
+# A harvester is at one farm at a time, and a visit starts and ends on days with round loads.
+for earlier, later in zip(visits, visits[1:]):
+    assert earlier["group"] != later["group"] or earlier["to"] <= later["from"]
+
+cutting = {
+    (row["grower"], row["date"])
+    for row in allotments
+    if int(row["allotted"]) > int(row["stoppage"]) + int(row["field"])
+}
+assert all((row["grower"], row[end]) in cutting for row in visits for end in ["from", "to"])
