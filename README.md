@@ -12,7 +12,8 @@ is full. Cane that's already cut goes before standing cane. Within each of those
 4. loads that the grower missed by choice
 
 Among equals, the next load goes to whoever is least far through their crop. That keeps growers
-together, and lets any who fall behind catch up.
+together, and lets any who fall behind catch up. A group whose harvester can't be at every farm each
+day can [harvest in rounds](#rounds).
 
 ## The command
 
@@ -44,9 +45,10 @@ Ridge  Evans         1050     0      13.26  3340.328   0.128
 `sweetness` is the grower's average percentage of sugar. `sugar` is in tonnes, and `gain` is how much
 more that is than the same loads would have held at the mill's average.
 
-Both reports cover the whole season, unless `allotments` is given `--date` or `timing` is given
-`--through`. `--csv` prints CSV. The command exits with 1 for a mistake in a file, 2 for a wrong
-option, a second `--diary` or a file that can't be read, and 3 if output was lost.
+A third report, `visits`, is for groups in [rounds](#rounds). Each covers the whole season, unless
+`allotments` is given `--date`, or `timing` or `visits` is given `--through`. `--csv` prints CSV. The
+command exits with 1 for a mistake in a file, 2 for a wrong option, a second `--diary` or a file that
+can't be read, and 3 if output was lost.
 
 **The mill's file** ([example](example/mill.json)) has the weight of a truckload, periods of daily
 capacity, points on the sweetness curve, and the groups with their growers. Capacities and estimates
@@ -77,6 +79,54 @@ day to catch up, so several days of it can cost a mill dearly. In the example mi
 on River from July 11 to 14 leave it crushing 19, 10, 10 and 10 loads of 40. With notices that set
 River's capacity to 0, Ridge sends 28 on each of those days.
 
+## Rounds
+
+Give a group `"rounds"`, from 1 to 100, and its harvester cuts part of one farm before it moves to
+the next. [example/rounds.json](example/rounds.json) is the mill above, with both groups in 4 rounds.
+
+    {"name": "River", "capacity": 30, "rounds": 4, "growers": [...]}
+
+    tmp/main visits example/rounds.json --through 2027-08-10
+
+```
+group  grower   from        to          round  loads
+River  Alvarez  2027-07-01  2027-07-22      1    450
+River  Bhatt    2027-07-22  2027-08-01      1    225
+River  Costa    2027-08-01  2027-08-03      1     38
+River  Costa    2027-08-03  2027-08-05      2     37
+River  Bhatt    2027-08-05  2027-08-10      2    116
+Ridge  Dlamini  2027-07-01  2027-07-20      1    375
+Ridge  Evans    2027-07-20  2027-08-03      1    263
+Ridge  Evans    2027-08-03  2027-08-10      2    136
+```
+
+Rounds govern only the group's ordinary standing loads, its *round loads*. Cut cane and owed loads
+keep their priority, and don't wait for the harvester. A visit is the round loads that one farm was
+allotted in one round, whether or not they were delivered, and `from` and `to` are the first and last
+days that had any. Above, both harvesters are in the middle of a visit on August 10.
+
+- **Parts.** A grower's loads all count as done, except round loads that aren't yet allotted. Their
+  part for round k is finished at estimate × k ÷ rounds, rounded up. So Costa's first is 38 of 150.
+- **The route.** Round 1 takes the farms in the order listed, round 2 in reverse, and so on. The
+  harvester stays at a farm until its part is finished, and moves to the next unfinished part when
+  it has another load to cut, even in the middle of a day.
+- **Estimates.** It never turns back, so a larger estimate waits for the farm's next visit. After the
+  last round come further ones as needed, in which a part is the whole crop. The group's estimates
+  may total a billion loads at most, and a mill or a notice that passes that is refused.
+- **Sharing the mill.** The group competes for round loads as one grower, by all its done loads over
+  all its estimates. A tie goes to the group listed first.
+- **Setbacks.** Loads keep their places in the morning's order, so the harvester's last are lost
+  first. They're then owed like any others, and the harvester doesn't go back for them.
+
+**Fewer rounds mean larger gains and losses from timing,** since each farm is cut in fewer of the
+season's weeks. How much depends on where the visits fall on the sweetness curve, so try a number
+with `timing` first. In this mill two rounds are even worse than one, since they give the whole peak
+to the farms at the end of the route:
+
+| Rounds | 1 | 2 | 4 | 20 | None |
+|-|-|-|-|-|-|
+| The largest gain or loss, in tonnes | 39.747 | 236.736 | 0.405 | 0.155 | 0.015 |
+
 ## The library
 
 In your own project, run `stet add FOLDER mill/cane_shares` with this folder, and then write
@@ -90,6 +140,7 @@ In your own project, run `stet add FOLDER mill/cane_shares` with this folder, an
 | `season.allotments()` | Returns today's truckloads for each grower |
 | `season.close_day(setbacks)` | Records what was delivered and what's owed, and opens the next day |
 | `season.outcomes()` | Returns each grower's gain or loss so far |
+| `season.visits()` | Returns the visits so far, for each `Group` that has `rounds` |
 | `replay(edit season, entries)` | Runs the remaining days. Give it a copy of the season for a forecast |
 
 ## What's proved, and what's tested
@@ -103,7 +154,8 @@ Proved of a day's allotments, for any growers' accounts and any capacities:
   a choice.
 - Among loads that are equal in that list, and both cut or both standing, nobody takes a place from
   a grower who is less far through their crop, or who is level and listed earlier. That's measured
-  at the middle of the load, and counts loads missed by choice as done until they come up again.
+  at the middle of the load, and counts loads missed by choice as done until they come up again. A
+  round load is measured through its group's crop, by its place on the route.
 
 Proved of a season, from one day to the next:
 - It opens with every grower in their own group, in the order listed, and with their whole crop to
@@ -126,11 +178,21 @@ Proved of a season, from one day to the next:
   owed ones are remembered, and a larger estimate brings them back in the opposite order before it
   adds any ordinary load. Each estimate starts from the account that the day opened with, so only a
   morning's last one counts.
-- A notice or a setback is refused exactly when the season is over, a name is unknown, or a figure
-  doesn't fit the grower's account or allotment. One that's refused leaves the season as it was. In
-  a diary, none of that day's other news is kept either.
+- A notice or a setback is refused exactly when the season is over, a name is unknown, a figure
+  doesn't fit the grower's account or allotment, or an estimate takes a group in rounds past its
+  limit. One that's refused leaves the season as it was. In a diary, none of that day's other news is
+  kept either.
 - Gains and losses add up to exactly zero. Each is within a kilogram of the exact figure for the
   loads and sugar that were recorded.
+
+Proved of rounds, on each day that's closed:
+- A harvester starts at its first farm. The day's round loads finish each part along the route from
+  where it was, and it stays where the last of them was allotted, whatever is then lost.
+- Once a visit has started, nobody else in the group gets a round load unless that part is finished
+  by the same day's allotments. Within the day, round loads have their turns in the route's order.
+- No round load takes a grower past their part for the round that the harvester came in.
+- A group without rounds has no route, so its growers go by their own progress alone.
+- No mill is accepted with a group in rounds that's past the limit.
 
 The proofs are about calls that return. They don't rule out a panic: some indexes and sums are
 checked at run time, and so are the arguments of a caller who builds an `Account` or a `Delivery` of
@@ -140,7 +202,9 @@ Only tested:
 - That a valid mill is accepted, and that each day's capacity and sweetness follow from its periods
   and its curve.
 - Which spellings count as the same name, and a grower's average sweetness in the timing report.
+- The rows of the visits report, with their dates and loads, and that working out a route always ends.
 - The rest of the diary, the command, and the layout of its reports.
 
 The tests include disturbed seasons that are compared each day with a plain model of every load
-([src/model.tests](src/model.tests)), and a season of 5,000 growers, which takes about a second.
+([src/model.tests](src/model.tests)), with and without rounds, and a season of 5,000 growers, whose
+reports each take under a second.

@@ -22,6 +22,16 @@ example=$(dirname "$0")/../example
 expect_exit 0 "$PROGRAM" timing "$example/mill.json" --diary "$example/diary.json" --csv
 expect_text out 'River,Costa,180,0,'
 
+# The figures that README.md gives for rounds.
+expect_exit 0 "$PROGRAM" visits "$example/rounds.json" --through 2027-08-10
+grep -A 8 '^group  grower   from' "$example/../README.md" | diff - out
+for case in 1:39.747 2:236.736 4:0.405 20:0.155; do
+  sed "s/\"rounds\": 4/\"rounds\": ${case%:*}/" "$example/rounds.json" > mill.json
+  expect_exit 0 "$PROGRAM" timing mill.json
+  largest=$(awk 'NR > 1 { print $NF }' out | tr -d - | sort -n | tail -n 1)
+  [ "$largest" = "${case#*:}" ] || { echo "$case: the largest is $largest"; exit 1; }
+done
+
 expect_exit 2 "$PROGRAM" timing missing
 expect_text err 'no such file or folder'
 
