@@ -1,7 +1,11 @@
 # Notes
 
 ## Open questions about the spec
-None.
+- **Should values add up to zero, even if one then isn't the nearest cent?** The ticket for `--price`
+  rounds each to the nearest cent, which can break rule 7. At 450.50, the example mill and diary would
+  take 1376.27 from some growers' pay and add 1376.28 to the others'. Rule 7 is kept, so in just those
+  reports, as few values as possible are rounded the other way. To have the nearest cent always, limit
+  rule 7 to tonnes of sugar, and the mill then bears the difference.
 
 ## Rules that must always hold
 1. Neither the mill nor a harvesting group is allotted more truckloads in a day than it can handle.
@@ -13,7 +17,7 @@ None.
    round loads, a group in rounds competes as one grower, and its route says whose they are.
 5. None of the mill's capacity goes unallotted while I have cane and my group has room.
 6. No load of mine is forgotten or counted twice, and I'm never allotted more than I have left.
-7. What some growers gain from timing is exactly what the others lose.
+7. What some growers gain from timing is exactly what the others lose, in sugar and in value.
 8. No estimate forgets a load that I'm owed, or changes its cause. One that's dropped comes back
    before any ordinary load is added.
 9. No estimate makes me owed a load that I never missed, or more loads than I have left.
@@ -21,6 +25,8 @@ None.
 11. Once my visit starts, nobody else in my group gets a round load until my part is finished.
 12. No round load takes me past my part for that round.
 13. A mill with no rounds is shared by each grower's own progress alone.
+14. My value is always less than a cent from my gain times the price.
+15. A price changes nobody's loads, sugar or gain.
 
 ## Other rules that a user would notice
 - Cut cane outranks standing cane that's owed from a stoppage, even if its grower missed a delivery
@@ -34,6 +40,12 @@ None.
   loads twice shows as 16 missed by choice.
 - A gain is in tonnes of sugar, against the same number of loads at the average sweetness of all
   that the mill crushed.
+- A value is the gain, as it's shown, times the price, to the nearest cent, and half a cent goes to the
+  even figure. If those don't add up to zero, each cent that's over or short moves one value. Those
+  that were rounded furthest in that direction move first, and of equals, the grower listed first. So
+  two equal gains can be a cent apart in value.
+- A price is from 0.01 to 50000. It's written as digits, and then perhaps a point and one or two more.
+  So `450.500`, `450.`, `.5`, `+450` and `4.5e2` are refused.
 - Shares look only at today. A group that will be short of capacity later isn't sent ahead, even if
   that leaves cane in the field.
 - Room that a setback frees isn't handed out that day, so the mill runs short. Room that a
