@@ -7,6 +7,7 @@ import time { Date }
 import ./src/accounts
 import ./src/calendar
 import ./src/diary
+import ./src/money
 import ./src/names
 import ./src/notices
 import ./src/rounds
@@ -23,6 +24,8 @@ pub type Tonnes = timing.Tonnes
 pub type LoadWeight = timing.LoadWeight
 pub type Sweetness = calendar.Sweetness
 pub type Percent = calendar.Percent
+pub type Money = money.Money
+pub type Price = money.Price
 
 // What the mill supplies before the season.
 pub type Mill = season.Mill

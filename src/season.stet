@@ -3,6 +3,7 @@ import json { Json }
 import time { Date }
 import ./accounts { Account, Loads, Missed, most_loads }
 import ./calendar { CalendarError, CrushingDay, Percent, Period, Reading, Sweetness }
+import ./money { Money, Price }
 import ./names { NameError, Names }
 import ./notices { GrowerLoads, Notice, NoticeError }
 import ./rounds { Harvester, Round, Rounds, Stop }
@@ -715,6 +716,11 @@ pub fn Season.outcomes(self) -> List<Outcome> {
       gain: gains[at],
     }
   })
+}
+
+// What each of the gains in `outcomes` is worth, in the same order. It's negative for a loss.
+pub fn Season.values(self, price: Price) -> List<Money> {
+  money.values(@outcomes().map(outcome => outcome.gain), price)
 }
 
 // The round loads that one farm was allotted in one round, whether or not they were delivered.

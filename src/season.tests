@@ -222,6 +222,15 @@ test "only loads that arrive count toward a gain" {
   expect season.gains() == [-0.2, -0.3, 0.5]
 }
 
+test "each grower's gain so far is valued at the caller's price" {
+  var season = Season.new(small_mill())
+  expect season.values(450) == [0, 0, 0]
+  _ = season.close_day([miss("Cho", 5, :choice)])
+  _ = season.close_day([miss("Ann", 2, :choice), miss("Bob", 3, :choice)])
+  expect season.values(450) == [-90, -135, 225]
+  expect season.values(0.1) == [-0.02, -0.03, 0.05]
+}
+
 test "an estimate that's corrected the same morning writes off nothing" {
   (cause, owed) =
     each((Cause.mill_stoppage, Missed { stoppage: 5 }), (Cause.choice, Missed { choice: 5 }))

@@ -11,7 +11,9 @@ cp "$library/example/mill.json" "$library/example/diary.json" src
 
 cat > src/main.stet << 'END'
 import json
-import mill/cane_shares { Entry, GrowerLoads, Mill, NameError, Rounds, Season, Visit, replay }
+import mill/cane_shares {
+  Entry, GrowerLoads, Mill, Money, NameError, Price, Rounds, Season, Visit, replay,
+}
 
 const mill: [u8] = embed "mill.json"
 const diary: [u8] = embed "diary.json"
@@ -27,6 +29,9 @@ fn main() {
   Console.print("{replay(edit season, [], through: season.days[2].date).size} more days")
   _ = replay(edit season, json.decode_strict<List<Entry>>(diary))
   Console.print("Costa gained {season.outcomes()[2].gain}")
+  price: Price = 450.50
+  values: List<Money> = season.values(price)
+  Console.print("That's worth {values[2]}, and all the values total {values.sum(value => value)}")
 
   var figures = json.decode_strict<Mill>(mill)
   figures.groups[0].rounds = Rounds(4)
@@ -43,5 +48,6 @@ no grower is named "Nobody"
 40 loads
 2 more days
 Costa gained 2.927
+That's worth 1318.61, and all the values total 0.00
 Alvarez has 450 loads cut from 2027-07-01
 END
