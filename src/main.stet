@@ -6,6 +6,7 @@ import json { Json }
 import system
 import time { Date }
 import ./diary { Entry }
+import ./money { Money, Price }
 import ./reports { Table }
 import ./season { Mill, Season }
 
@@ -21,11 +22,16 @@ type AtMostOneFile = List<cli.File> where it.size <= 1, "can only be given once"
 
 type Command =
   | allotments(mill: cli.File, Allotments)  // list each day's truckloads
-  | timing(mill: cli.File, SoFar)           // list each grower's gain or loss from timing
+  | timing(mill: cli.File, Timing)          // list each grower's gain or loss from timing
   | visits(mill: cli.File, SoFar)           // list when the harvester is at each farm
 
 data Allotments {
   date: Date?,  // list only this day
+}
+
+data Timing {
+  through: Date?,      // count only as far as this day
+  price: GivenPrice?,  // also list what each gain is worth, at this price for a tonne of sugar
 }
 
 data SoFar {
@@ -34,7 +40,29 @@ data SoFar {
 
 Options is cli.Cli { diary as "--diary FILE", command as "COMMAND" }
 Allotments is cli.Cli { date as "--date DATE" }
+Timing is cli.Cli { through as "--through DATE", price as "--price PRICE" }
 SoFar is cli.Cli { through as "--through DATE" }
+
+// A Price by itself could also be written with a sign, an exponent or further zeros.
+data GivenPrice { per_tonne: Price }
+
+GivenPrice is Shown {
+  fn text(self) -> Text { "{@per_tonne}" }
+}
+
+GivenPrice is FromText {
+  misfit = "must be from 0.01 to 50000, with two decimal places at most"
+
+  fn read(text: Str) -> GivenPrice? {
+    (whole, fraction) = text.cut('.')
+    if whole.parse_digits(10) is none { return none }
+    if fraction is some(places) and (places.size > 2 or places.parse_digits(10) is none) {
+      return none
+    }
+
+    GivenPrice { per_tonne: try Price.of(try Money.read(text)) }
+  }
+}
 
 data Failure { exit_code: u8, message: Text }
 
@@ -50,7 +78,8 @@ fn read_json<T: Json + Owned>(file: cli.File, what: Str) -> T {
 fn run(options: Options) {
   (mill_file, last_day) = match options.command {
     :allotments(mill, only) => (mill, only.date)
-    :timing(mill, until) | :visits(mill, until) => (mill, until.through)
+    :timing(mill, asked) => (mill, asked.through)
+    :visits(mill, until) => (mill, until.through)
   }
 
   mill = read_json<Mill>(mill_file, "mill")
@@ -69,7 +98,8 @@ fn run(options: Options) {
   report = match options.command {
     :allotments(_, _) =>
       reports.allotments(if last_day is none { days[..] } else { days.last_items(1) })
-    :timing(_, _) => reports.timing(season.outcomes())
+    :timing(_, asked) =>
+      reports.timing(season.outcomes(), asked.price.map(price => season.values(price.per_tonne)))
     :visits(_, _) => reports.visits(season.visits())
   }
 

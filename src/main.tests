@@ -565,3 +565,138 @@ test "visits fails and warns just as timing does" with scenarios {
     expect visits.stdout.is_empty() == (exit_code != 0)
   })
 }
+
+// Ann has the first day, and loses 0.2 tonnes to Bob.
+fn one_day_each() -> Text {
+  ripening_mill(2, 4, [group_json("River", 4, [("Ann", 4), ("Bob", 4)], rounds: 1)])
+}
+
+const priced_header = "group,grower,delivered,left,sweetness,sugar,gain,value"
+
+test "a price adds a column of values, aligned on the right" with scenarios {
+  expect_report("timing mill --price 450", one_day_each(), [
+    "group  grower  delivered  left  sweetness  sugar    gain   value",
+    "River  Ann             4     0      10.00  4.000  -0.200  -90.00",
+    "River  Bob             4     0      11.00  4.400   0.200   90.00",
+  ])
+}
+
+test "a value is rounded to the nearest cent" with scenarios {
+  river = group_json("River", 2, [("Ann", 2), ("Bob", 3), ("Cy", 1)], rounds: 1)
+  mill = ripening_mill(3, 2, [river]).replace(`_load": 10`, `_load": 22.5`)
+  expect_report("timing mill --price 431.86 --csv", mill, [
+    priced_header,
+    `"River","Ann","2","0","10.00","4.500","-0.450","-194.34"`,
+    "River,Bob,3,0,11.33,7.650,0.225,97.17",
+    "River,Cy,1,0,12.00,2.700,0.225,97.17",
+  ])
+
+  // The nearest cents to -202.725, 101.3625 and 101.3625 add up to zero, with the tie to the even.
+  expect_report("timing mill --price 450.5 --csv", mill, [
+    priced_header,
+    `"River","Ann","2","0","10.00","4.500","-0.450","-202.72"`,
+    "River,Bob,3,0,11.33,7.650,0.225,101.36",
+    "River,Cy,1,0,12.00,2.700,0.225,101.36",
+  ])
+}
+
+test "the mill pays out just what it takes, even if the nearest cents wouldn't" with scenarios {
+  river = group_json("River", 2, [("Ann", 2), ("Bob", 3), ("Cy", 1)], rounds: 1)
+  mill = ripening_mill(3, 2, [river]).replace(`_load": 10`, `_load": 22.5`)
+
+  // The exact figures are -202.509, 101.2545 and 101.2545.
+  expect_report("timing mill --price 450.02 --csv", mill, [
+    priced_header,
+    `"River","Ann","2","0","10.00","4.500","-0.450","-202.51"`,
+    "River,Bob,3,0,11.33,7.650,0.225,101.26",
+    "River,Cy,1,0,12.00,2.700,0.225,101.25",
+  ])
+}
+
+test "half a cent of a value goes to the even figure" with scenarios {
+  mill = ripening_mill(2, 1, [group_json("River", 1, [("Ann", 1), ("Bob", 1)])])
+  expect_report("timing mill --price 450.12", mill.replace(`_load": 10`, `_load": 25`), [
+    "group  grower  delivered  left  sweetness  sugar    gain   value",
+    "River  Ann             1     0      10.00  2.500  -0.125  -56.26",
+    "River  Bob             1     0      11.00  2.750   0.125   56.26",
+  ])
+}
+
+test "values follow the diary, as far as the day that's given" with scenarios {
+  mill = ripening_mill(4, 4, [
+    group_json("River", 4, [("Ann", 8)]),
+    group_json("Ridge", 4, [("Bob", 8), ("Cy", 0)]),
+  ])
+  expect_report(
+    "timing mill --diary diary --through 2027-07-03 --price 50000",
+    mill,
+    [
+      "group  grower  delivered  left  sweetness  sugar    gain     value",
+      "River  Ann             5     3      11.40  5.700   0.100   5000.00",
+      "Ridge  Bob             5     3      11.00  5.500  -0.100  -5000.00",
+      "Ridge  Cy              0     0             0.000   0.000      0.00",
+    ],
+    `[{"date": "2027-07-01", "setbacks": [{"type": "rain", "group": "River"}]}]`,
+  )
+}
+
+test "a loss that's worth nothing has no minus sign" with scenarios {
+  expect_report("timing mill --price 0.01 --csv", one_day_each(), [
+    priced_header,
+    `"River","Ann","4","0","10.00","4.000","-0.200","0.00"`,
+    "River,Bob,4,0,11.00,4.400,0.200,0.00",
+  ])
+}
+
+test "with no growers, a price still adds its heading" with scenarios {
+  expect_report("timing mill --price 450 --csv", ripening_mill(2, 4, []), [priced_header])
+}
+
+test "a price may have up to two decimal places, and the last price counts" with scenarios {
+  (price, value) = each(
+    ("450.5", "90.10"),
+    ("450.50", "90.10"),
+    ("0450.05", "90.01"),
+    ("50000.00", "10000.00"),
+    ("1 --price=450", "90.00"),
+  )
+
+  expect_report("timing mill --csv --price {price}", one_day_each(), [
+    priced_header,
+    `"River","Ann","4","0","10.00","4.000","-0.200",` + "\"-{value}\"",
+    "River,Bob,4,0,11.00,4.400,0.200,{value}",
+  ])
+}
+
+const bad_prices: List<Text> = [
+  "0", "0.00", "0.001", "50000.01", "99999999999999999999", "-450", "450.125", "450.500", "450.",
+  ".5", "+450", "4.5e2", "45e1", "4.e2", "1,000", "1_000", "$450", "4.5.0", "NaN", "४५०", "",
+]
+
+test "any other price exits with 2, and prints no report" with scenarios {
+  with_tool(() => {
+    result = run_command("timing mill --price={each(bad_prices)}")
+    expect (result.exit_code, result.stdout) == (2, "")
+    expect result.stderr.contains("--price") and result.stderr.contains("from 0.01 to 50000")
+  })
+}
+
+test "allotments and visits refuse a price, like any option that they don't know" with scenarios {
+  command = each("allotments", "visits")
+  with_tool(() => {
+    result = run_command("{command} mill --price 450")
+    expect (result.exit_code, result.stdout) == (2, "")
+    expect result.stderr
+      == run_command("{command} mill --other 450").stderr.replace("--other", "--price")
+  })
+}
+
+test "a price changes no other column, and no warning" (price: Price) with scenarios {
+  arguments = each("mill", "mill --diary diary", "mill --diary diary --through 2027-07-01")
+  with_tool(() => {
+    plain = run_command("timing {arguments} --csv")
+    priced = run_command("timing {arguments} --csv --price {price}")
+    expect (priced.exit_code, priced.stderr) == (0, plain.stderr)
+    expect priced.stdout.lines().map(line => line.cut_last(',').0).join("\n") + "\n" == plain.stdout
+  })
+}

@@ -2,6 +2,7 @@
 // or a spreadsheet.
 import csv
 import unicode
+import ./money { Money }
 import ./season { DayReport, Outcome, Visit }
 
 // The first row is the header. The first `label_columns` hold words, and the rest hold numbers.
@@ -31,7 +32,8 @@ pub fn allotments(days: [DayReport]) -> Table {
   Table { rows, label_columns: 3 }
 }
 
-pub fn timing(outcomes: [Outcome]) -> Table {
+// With `values`, which has one for each outcome, there's a last column for them.
+pub fn timing(outcomes: [Outcome], values: List<Money>?) -> Table {
   var rows: List<List<Text>> = [
     ["group", "grower", "delivered", "left", "sweetness", "sugar", "gain"],
   ]
@@ -45,6 +47,11 @@ pub fn timing(outcomes: [Outcome]) -> Table {
       "{outcome.sugar}",
       "{outcome.gain}",
     ])
+  }
+
+  if values is some(column) {
+    rows[0].push("value")
+    for at, value in column { rows[at + 1].push("{value}") }
   }
 
   Table { rows, label_columns: 2 }
