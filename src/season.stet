@@ -720,6 +720,16 @@ pub fn Season.outcomes(self) -> List<Outcome> {
 
 // What each of the gains in `outcomes` is worth, in the same order. It's negative for a loss.
 pub fn Season.values(self, price: Price) -> List<Money> {
+  claim result.size == @members.size and result.sum(value => value.units) == 0
+
+  // Each grower's value is less than a cent from their own gain times the price.
+  claim every at, outcome in @outcomes() {
+    (result[at].units * 1_000 - outcome.gain.units * price.units).abs() < 1_000
+  }
+
+  // These are the values that money.stet makes its claims about.
+  claim result == money.values(@outcomes().map(outcome => outcome.gain), price)
+
   money.values(@outcomes().map(outcome => outcome.gain), price)
 }
 
