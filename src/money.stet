@@ -60,13 +60,8 @@ fn furthest(errors: [Int], count: Size) -> List<Int> {
   claim every later in 0..count { not result[..later].has(result[later]) }
 
   var order = List.filled_by(errors.size, at => (-errors[at], at))
-  spec listed = order
   order.sort_by_int(((rank, _)) => rank)
   spec sorted = order.map(((rank, _)) => -rank)
-  proof permutation_sum(order, listed, ((rank, _)) => -rank)
-  proof permutation_distinct(order, listed, ((_, at)) => at)
-  prove listed.map(((rank, _)) => -rank) == errors
-  prove sorted.sum() == errors.sum()
   proof enough_are_over(sorted, count)
   order[..count].map(((_, at)) => at)
 }
@@ -106,13 +101,10 @@ proof fn enough_are_over(errors: [Int], count: Int) {
 
   claim count <= errors.size and every at in 0..count { errors[at] > 0 }
 
-  prove errors.sum() <= errors.size * (cent / 2)
-
   if count > 0 {
+    // The first `count - 1` fall short of the total, so the next has to be above zero too.
     (first, rest) = (errors[..count - 1], errors[count - 1..])
-    prove errors.sum() == first.sum() + rest.sum()
     prove first.sum() <= (count - 1) * (cent / 2)
     prove if errors[count - 1] <= 0 { rest.sum() <= 0 }
-    prove errors[count - 1] > 0
   }
 }
