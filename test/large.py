@@ -4,7 +4,7 @@
 # does the same with most of the groups in rounds.
 import csv, datetime, io, json, math, os, random, subprocess
 from collections import Counter
-from decimal import Decimal
+from decimal import ROUND_HALF_EVEN, Decimal
 
 MILL_CAPACITY = 2000
 random.seed(1)
@@ -14,9 +14,9 @@ def day(number):
     return str(datetime.date(2027, 6, 1) + datetime.timedelta(number))
 
 
-def report(command):
+def report(command, *options):
     arguments = [os.environ["PROGRAM"], command, "mill.json", "--diary", "diary.json", "--csv"]
-    output = subprocess.run(arguments, check=True, stdout=subprocess.PIPE, text=True).stdout
+    output = subprocess.run([*arguments, *options], check=True, stdout=subprocess.PIPE, text=True).stdout
     return list(csv.DictReader(io.StringIO(output)))
 
 
@@ -45,6 +45,19 @@ capacities = {group["name"]: group["capacity"] for group in groups}
 estimates = {grower["name"]: grower["estimate"] for group in groups for grower in group["growers"]}
 
 
+def check_values(timing, price):
+    priced = report("timing", "--price", price)
+    values = [Decimal(row.pop("value")) for row in priced]
+    assert priced == timing
+    assert sum(values) == 0
+
+    cent = Decimal("0.01")
+    exact = [Decimal(row["gain"]) * Decimal(price) for row in timing]
+    nearest = [figure.quantize(cent, ROUND_HALF_EVEN) for figure in exact]
+    assert all(abs(value - figure) < cent for value, figure in zip(values, exact))
+    assert sum(value != near for value, near in zip(values, nearest)) == abs(sum(nearest)) / cent
+
+
 # Returns the allotments and the timing report.
 def run_season():
     for name, contents in [("mill.json", mill), ("diary.json", diary)]:
@@ -62,6 +75,9 @@ def run_season():
     assert all(loads <= capacities[group] for (_, group), loads in by_group.items())
     assert by_grower == estimates
     assert sum(Decimal(row["gain"]) for row in timing) == 0
+    for price in ["0.01", "431.86", "50000"]:
+        check_values(timing, price)
+
     return allotments, timing
 
 
