@@ -43,7 +43,8 @@ Ridge  Evans         1050     0      13.26  3340.328   0.128
 ```
 
 `sweetness` is the grower's average percentage of sugar. `sugar` is in tonnes, and `gain` is how much
-more that is than the same loads would have held at the mill's average.
+more that is than the same loads would have held at the mill's average. `--price` adds what each gain
+[is worth](#what-a-gain-is-worth).
 
 A third report, `visits`, is for groups in [rounds](#rounds). Each covers the whole season, unless
 `allotments` is given `--date`, or `timing` or `visits` is given `--through`. `--csv` prints CSV. The
@@ -78,6 +79,28 @@ others. Room that a setback frees isn't handed out that day, and the group is al
 day to catch up, so several days of it can cost a mill dearly. In the example mill, `rain` setbacks
 on River from July 11 to 14 leave it crushing 19, 10, 10 and 10 loads of 40. With notices that set
 River's capacity to 0, Ridge sends 28 on each of those days.
+
+## What a gain is worth
+
+Give `timing` the price of a tonne of sugar, from 0.01 to 50000 with two decimal places at most.
+
+    tmp/main timing example/mill.json --diary example/diary.json --price 450.50
+
+```
+group  grower   delivered  left  sweetness     sugar    gain    value
+River  Alvarez       1800     0      13.25  5725.114  -0.944  -425.27
+River  Bhatt          900     0      13.25  2862.518  -0.511  -230.20
+River  Costa          180     0      13.32   575.533   2.927  1318.61
+Ridge  Dlamini       1500     0      13.25  4770.115  -1.600  -720.80
+Ridge  Evans         1050     0      13.26  3340.328   0.128    57.66
+```
+
+`value` is the gain times the price, to the nearest cent, and half a cent goes to the even figure. To
+even out timing, the mill takes each gain from that grower's pay, and adds each loss to theirs.
+
+**The values always add up to zero,** so the mill pays out just what it takes. If the nearest cents
+wouldn't, as few as possible are rounded the other way, starting with those closest to half a cent.
+Above, Bhatt's -230.2055 is shown as -230.20, since -230.21 would leave the mill a cent short.
 
 ## Rounds
 
@@ -140,6 +163,7 @@ In your own project, run `stet add FOLDER mill/cane_shares` with this folder, an
 | `season.allotments()` | Returns today's truckloads for each grower |
 | `season.close_day(setbacks)` | Records what was delivered and what's owed, and opens the next day |
 | `season.outcomes()` | Returns each grower's gain or loss so far |
+| `season.values(price)` | Returns what each of those is worth, in the same order. `Price.of(amount)` checks a price |
 | `season.visits()` | Returns the visits so far, for each `Group` that has `rounds` |
 | `replay(edit season, entries)` | Runs the remaining days. Give it a copy of the season for a forecast |
 
@@ -185,6 +209,11 @@ Proved of a season, from one day to the next:
 - Gains and losses add up to exactly zero. Each is within a kilogram of the exact figure for the
   loads and sugar that were recorded.
 
+Proved of the values that the library returns, at any price:
+- They add up to exactly zero, and each is less than a cent from that grower's gain times the price.
+- Each is the nearest cent, with half a cent going to the even figure, apart from one value for each
+  cent by which those would miss zero.
+
 Proved of rounds, on each day that's closed:
 - A harvester starts at its first farm. The day's round loads finish each part along the route from
   where it was, and it stays where the last of them was allotted, whatever is then lost.
@@ -203,6 +232,8 @@ Only tested:
   and its curve.
 - Which spellings count as the same name, and a grower's average sweetness in the timing report.
 - The rows of the visits report, with their dates and loads, and that working out a route always ends.
+- Which values are rounded the other way, and that the largest gains can be valued without overflow.
+- How `--price` is read, and that it changes no other column. `season.values` can only read the season.
 - The rest of the diary, the command, and the layout of its reports.
 
 The tests include disturbed seasons that are compared each day with a plain model of every load

@@ -29,7 +29,7 @@ fn main() {
   Console.print("{replay(edit season, [], through: season.days[2].date).size} more days")
   _ = replay(edit season, json.decode_strict<List<Entry>>(diary))
   Console.print("Costa gained {season.outcomes()[2].gain}")
-  price: Price = 450.50
+  price = Price.of(Money(450.50)) else panic("that's a price")
   values: List<Money> = season.values(price)
   Console.print("That's worth {values[2]}, and all the values total {values.sum(value => value)}")
 
