@@ -171,25 +171,29 @@ In your own project, run `stet add FOLDER mill/cane_shares` with this folder, an
 
 Proved of a day's allotments, for any growers' accounts and any capacities:
 - They never exceed the mill's capacity, a group's, or what a grower has left.
-- The mill has room to spare only if every grower is out of cane or in a full group.
-- Cut cane never waits while standing cane takes a place that it could have had.
-- No load waits while one that's lower in the list at the top of this page takes a place that it
-  could have had, unless that one is cut and the waiting one isn't. So a stoppage is restored before
-  a choice.
-- Among loads that are equal in that list, and both cut or both standing, nobody takes a place from
-  a grower who is less far through their crop, or who is level and listed earlier. That's measured
-  at the middle of the load, and counts loads missed by choice as done until they come up again. A
-  round load is measured through its group's crop, by its place on the route.
+- The mill has capacity left unallotted only if every grower is out of cane or in a full group.
+- Cut cane goes before standing cane.
+- Within each of those, loads go in the order of the list at the top of this page. So a stoppage is
+  restored before a choice, unless the stoppage's cane is standing and the other is cut.
+- Among loads that are equal so far, the grower who is least far through their crop goes first, and
+  a tie goes to the one listed first. Progress is measured at the middle of the load, and counts
+  loads missed by choice as done until they come up again. For a round load it's the whole group's
+  progress, at that load's place on the route.
+
+The last three have one exception: once a group is full, other groups' loads can pass those that it
+still has waiting.
 
 Proved of a season, from one day to the next:
-- It opens with every grower in their own group, in the order listed, and with their whole crop to
-  deliver. Each day is shared by that day's capacities and the accounts as they stand, so the
+- It opens with the growers in the groups and the order that the mill listed, each with their whole
+  crop to deliver. Each day is shared by that day's capacities and the accounts as they stand, so the
   promises above hold on every day.
 - What a day's report says was delivered fits the capacity that the setbacks left the mill and each
-  group. Of several setbacks, the lowest counts. A day with none delivers all that was allotted.
-- A grower's `missed` loads are owed under the cause that was given, and no others are put down to
-  choice. Any more are owed to rain or a breakdown only if the group sent all that it still could,
-  and to a stoppage only if the group could send them and the mill crushed all that it still could.
+  group. Of several setbacks, the lowest capacity counts. A day with none delivers all that was
+  allotted.
+- Loads in a `missed` setback are owed under the cause that it gives, and no others are put down to
+  choice. Any other load is lost to rain or a breakdown only if its group sent all that it still
+  could. It's lost to a stoppage only if its group could send it, and the mill crushed all that it
+  still could.
 - The capacity that a setback leaves a group or the mill goes to the loads that are still coming, in
   the same order that they were allotted in.
 - Each grower's account and sugar move by just what the report says. Every allotted load ends up
@@ -200,41 +204,43 @@ Proved of a season, from one day to the next:
 - No estimate forgets a missed load, changes its cause, or invents one. A smaller estimate drops
   ordinary loads first, then those missed by choice, to rain or a breakdown, and to a stoppage. The
   owed ones are remembered, and a larger estimate brings them back in the opposite order before it
-  adds any ordinary load. Each estimate starts from the account that the day opened with, so only a
-  morning's last one counts.
+  adds any ordinary load. If a grower has several estimates in one morning, only the last counts.
 - A notice or a setback is refused exactly when the season is over, a name is unknown, a figure
-  doesn't fit the grower's account or allotment, or an estimate takes a group in rounds past its
-  limit. One that's refused leaves the season as it was. In a diary, none of that day's other news is
-  kept either.
+  doesn't fit the grower's account or allotment, or an estimate takes a group in rounds past a
+  billion loads. One that's refused leaves the season as it was. In a diary, none of that day's other
+  news is kept either.
 - Gains and losses add up to exactly zero. Each is within a kilogram of the exact figure for the
   loads and sugar that were recorded.
 
 Proved of the values that the library returns, at any price:
-- They add up to exactly zero, and each is less than a cent from that grower's gain times the price.
-- Each is the nearest cent, with half a cent going to the even figure, apart from one value for each
-  cent by which those would miss zero.
+- They add up to exactly zero, and each is less than a cent from that grower's gain, as it's shown,
+  times the price.
+- Each is the nearest cent, with half a cent going to the even figure, if those add up to zero. If
+  they don't, just one value is rounded the other way for each cent that they're over or short.
 
 Proved of rounds, on each day that's closed:
-- A harvester starts at its first farm. The day's round loads finish each part along the route from
-  where it was, and it stays where the last of them was allotted, whatever is then lost.
+- A harvester starts the season at its first farm. Each day it goes on along the route, and leaves
+  no part unfinished as it passes. It stays where its last round load was allotted, even if that load
+  is then lost.
 - Once a visit has started, nobody else in the group gets a round load unless that part is finished
   by the same day's allotments. Within the day, round loads have their turns in the route's order.
 - No round load takes a grower past their part for the round that the harvester came in.
 - A group without rounds has no route, so its growers go by their own progress alone.
-- No mill is accepted with a group in rounds that's past the limit.
+- No mill is accepted in which a group in rounds has more than a billion loads.
 
-The proofs are about calls that return. They don't rule out a panic: some indexes and sums are
-checked at run time, and so are the arguments of a caller who builds an `Account` or a `Delivery` of
-their own.
+The proofs are about library calls that return. They don't rule out a panic: some indexes and sums
+are checked at run time, and so are the arguments of a caller who builds an `Account` or a `Delivery`
+of their own.
 
 Only tested:
 - That a valid mill is accepted, and that each day's capacity and sweetness follow from its periods
   and its curve.
+- That every diary entry is applied, on its own date and in the order given.
 - Which spellings count as the same name, and a grower's average sweetness in the timing report.
 - The rows of the visits report, with their dates and loads, and that working out a route always ends.
 - Which values are rounded the other way, and that the largest gains can be valued without overflow.
-- How `--price` is read, and that it changes no other column. `season.values` can only read the season.
-- The rest of the diary, the command, and the layout of its reports.
+- All of the command: reading its files and options, and printing the library's figures in the right
+  rows and columns. That includes how `--price` is read, and that it changes no other column.
 
 The tests include disturbed seasons that are compared each day with a plain model of every load
 ([src/model.tests](src/model.tests)), with and without rounds, and a season of 5,000 growers, whose
