@@ -1,5 +1,6 @@
 // These tests run the real main on a simulated machine.
 import server/scenarios { CommandResult, run_command, start_command, write_file }
+import ./samples { july }
 
 // Two days at 10% and 14%, with room for all eight loads if nothing goes wrong.
 const mill_json = `{"tonnes_per_load": 20,`
@@ -698,5 +699,47 @@ test "a price changes no other column, and no warning" (price: Price) with scena
     priced = run_command("timing {arguments} --csv --price {price}")
     expect (priced.exit_code, priced.stderr) == (0, plain.stderr)
     expect priced.stdout.lines().map(line => line.cut_last(',').0).join("\n") + "\n" == plain.stdout
+  })
+}
+
+// There's room for all twelve loads in three of its four days.
+fn four_days() -> Text {
+  ripening_mill(4, 4, [group_json("River", 4, [("Ann", 6), ("Bob", 6)])])
+}
+
+fn forecast_from(day: Int) -> Text { "cane-shares: the values are a forecast from {july(day)}\n" }
+
+test "values are a forecast from the day after the diary's latest entry" with scenarios {
+  skipped = `{"date": "2027-07-01", "setbacks": `
+    + `[{"type": "missed", "grower": "Ann", "loads": 2, "cause": "choice"}]}`
+  (entries, warning) = each(
+    (`[{"date": "2027-07-02"}, ` + skipped + "]", forecast_from(3)),
+    ("[" + skipped + `, {"date": "2027-07-04"}]`, ""),
+  )
+
+  with_tool(() => {
+    write_file("mill", four_days())
+    write_file("diary", entries)
+    expect run_command("timing mill --diary diary --price 450") == CommandResult {
+      stdout: "group  grower  delivered  left  sweetness  sugar    gain    value\n"
+        + "River  Ann             6     0      12.00  7.200   0.300   135.00\n"
+        + "River  Bob             6     0      11.00  6.600  -0.300  -135.00\n",
+      stderr: warning,
+    }
+  })
+}
+
+test "with no diary, or an empty one, values are a forecast from the first day" with scenarios {
+  diary_option = each("", " --diary diary")
+  with_tool(() => {
+    write_file("mill", four_days())
+    write_file("diary", "[]")
+    expect run_command("timing mill --through 2027-07-02 --price 450{diary_option}")
+      == CommandResult {
+        stdout: "group  grower  delivered  left  sweetness  sugar   gain  value\n"
+          + "River  Ann             4     2      10.50  4.200  0.000   0.00\n"
+          + "River  Bob             4     2      10.50  4.200  0.000   0.00\n",
+        stderr: forecast_from(1),
+      }
   })
 }
