@@ -10,6 +10,16 @@ import ./money { Money, Price }
 import ./reports { Table }
 import ./season { Mill, Season }
 
+// Once there are values, nothing is printed without a warning unless the diary reaches every day
+// that was counted.
+claim before io.with_stdout(_) {
+  Season.values never called
+    or io.print_error called
+    or every diary.replay(_, entries, _) returned days {
+      every counted in days { entries.any(entry => entry.date >= counted.day.date) }
+    }
+}
+
 // Shares a sugar mill's daily crushing capacity among its growers.
 data Options {
   diary: AtMostOneFile,  // what has happened so far, as JSON

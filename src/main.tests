@@ -743,3 +743,46 @@ test "with no diary, or an empty one, values are a forecast from the first day" 
       }
   })
 }
+
+type Day = Int where 1 <= it <= 5
+
+// None of these can be refused, whatever else the diary has.
+table News | fields: Str {
+  nothing  | ""
+  notice   | `, "notices": [{"type": "mill_capacity", "loads": 1}]`
+  setback  | `, "setbacks": [{"type": "rain"}]`
+}
+
+// The mill is shut on the third of its five days. The crop may be in early, or never.
+test "whatever the diary, a price adds a warning just when its report goes past the end" (
+  written: List<(Day, News)>,
+  through: Day?,
+  crop: Day,
+) with scenarios {
+  mill = ripening_mill(5, 1, [group_json("River", 1, [("Ann", Int(crop))])]).replace(
+    `"to": "2027-07-05"`,
+    `"to": "2027-07-02", "loads": 1}, {"from": "2027-07-04", "to": "2027-07-05"`,
+  )
+
+  entries = written.map(((day, news)) => "\{\"date\": \"{july(day)}\"{news.fields}}")
+  latest = written.map(((day, _)) => Int(day)).max() else 0
+  warning = if (through else 5) > latest { forecast_from(latest + 1) } else { "" }
+  limit = if through is some(day) { " --through {july(day)}" } else { "" }
+  command = "timing mill --diary diary{limit}{each("", " --csv")}"
+  with_tool(() => {
+    write_file("mill", mill)
+    write_file("diary", "[{entries.join(", ")}]")
+    (plain, priced) = (run_command(command), run_command("{command} --price 450"))
+    expect not plain.stderr.contains("forecast")
+    expect (priced.exit_code, priced.stderr) == (0, warning + plain.stderr)
+  })
+}
+
+test "a reader that stops early is still warned of a forecast" with scenarios {
+  with_tool(() => {
+    process = start_command("timing mill --price 450")
+    process.close_output()
+    expect process.wait_for_exit(1m) == 141
+    expect process.stderr() == forecast_from(1)
+  })
+}
