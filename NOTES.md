@@ -27,6 +27,7 @@
 13. A mill with no rounds is shared by each grower's own progress alone.
 14. My value is always less than a cent from my gain times the price.
 15. A price changes nobody's loads, sugar or gain.
+16. I'm never shown values for days past the diary's end without a warning.
 
 ## Other rules that a user would notice
 - Cut cane outranks standing cane that's owed from a stoppage, even if its grower missed a delivery

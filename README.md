@@ -102,6 +102,19 @@ even out timing, the mill takes each gain from that grower's pay, and adds each 
 wouldn't, as few as possible are rounded the other way, starting with those closest to half a cent.
 Above, Bhatt's -230.2055 is shown as -230.20, since -230.21 would leave the mill a cent short.
 
+**Don't settle pay on a forecast.** If a priced report counts any day after the diary's latest entry,
+the command first warns of it on standard error, and still exits with 0. The example diary ends on
+October 1, so the report above comes with:
+
+    cane-shares: the values are a forecast from 2027-10-02
+
+With no diary, or an empty one, the date is the season's first day. A report runs to the season's last
+day, even if the crop was in sooner, unless `--through` stops it.
+
+To show that a diary is up to date, add an entry that has only a date, such as `{"date": "2027-11-15"}`,
+for the latest day of the season that has gone by. Any entry counts, so **one that's made ahead of time
+also silences the warning** up to its date, though those days haven't happened yet.
+
 ## Rounds
 
 Give a group `"rounds"`, from 1 to 100, and its harvester cuts part of one farm before it moves to
@@ -228,7 +241,11 @@ Proved of rounds, on each day that's closed:
 - A group without rounds has no route, so its growers go by their own progress alone.
 - No mill is accepted in which a group in rounds has more than a billion loads.
 
-The proofs are about library calls that return. They don't rule out a panic: some indexes and sums
+Proved of the command:
+- It never prints values that count a day after the diary's latest entry without first printing on
+  standard error. What that warning says, and that it's given at no other time, are only tested.
+
+The other proofs are about library calls that return. They don't rule out a panic: some indexes and sums
 are checked at run time, and so are the arguments of a caller who builds an `Account` or a `Delivery`
 of their own.
 
@@ -239,7 +256,7 @@ Only tested:
 - Which spellings count as the same name, and a grower's average sweetness in the timing report.
 - The rows of the visits report, with their dates and loads, and that working out a route always ends.
 - Which values are rounded the other way, and that the largest gains can be valued without overflow.
-- All of the command: reading its files and options, and printing the library's figures in the right
+- The rest of the command: reading its files and options, and printing the library's figures in the right
   rows and columns. That includes how `--price` is read, and that it changes no other column.
 
 The tests include disturbed seasons that are compared each day with a plain model of every load

@@ -41,6 +41,12 @@ pub fn replay(edit season: Season, entries: [Entry], through: Date? = none) -> L
   reports
 }
 
+// The first of the reported days that's after the diary's latest entry, if any is.
+pub fn forecast_from(entries: [Entry], days: [DayReport]) -> Date? {
+  latest = entries.max_by(entry => entry.date) else return days.first()?.day.date
+  days.first_where(report => report.day.date > latest.date)?.day.date
+}
+
 fn run_day(edit season: Season, entries: [Entry]) -> DayReport {
   // A day that's refused leaves none of its news behind.
   claim if fails { identical(season, old season) }

@@ -20,6 +20,9 @@ claim before io.with_stdout(_) {
     }
 }
 
+// Only the help is printed in any other way.
+claim never uses Stdout except [io.with_stdout, print_help, cli.read, cli.report]
+
 // Shares a sugar mill's daily crushing capacity among its growers.
 data Options {
   diary: AtMostOneFile,  // what has happened so far, as JSON
@@ -108,8 +111,14 @@ fn run(options: Options) {
   report = match options.command {
     :allotments(_, _) =>
       reports.allotments(if last_day is none { days[..] } else { days.last_items(1) })
-    :timing(_, asked) =>
+    :timing(_, asked) => {
+      // This comes before the report, since a reader that stops early ends the program.
+      if asked.price is not none and diary.forecast_from(entries, days) is some(date) {
+        io.print_error("cane-shares: the values are a forecast from {date}")
+      }
+
       reports.timing(season.outcomes(), asked.price.map(price => season.values(price.per_tonne)))
+    }
     :visits(_, _) => reports.visits(season.visits())
   }
 

@@ -384,9 +384,10 @@ test "a mill or an estimate that takes a group in rounds past its limit exits wi
   })
 }
 
-fn expect_report(command: Str, mill: Str, lines: [Str], entries: Str = "[]") {
+fn expect_report(command: Str, mill: Str, lines: [Str], entries: Str = "[]", warning: Str = "") {
   scenarios.run(main, autostart: false, files: [("mill", mill), ("diary", entries)], () => {
-    expect run_command(command) == CommandResult { stdout: lines.join("\n") + "\n" }
+    expect run_command(command)
+      == CommandResult { stdout: lines.join("\n") + "\n", stderr: warning }
   })
 }
 
@@ -574,8 +575,15 @@ fn one_day_each() -> Text {
 
 const priced_header = "group,grower,delivered,left,sweetness,sugar,gain,value"
 
+fn forecast_from(day: Int) -> Text { "cane-shares: the values are a forecast from {july(day)}\n" }
+
+// With no diary, all of a priced report is a forecast.
+fn expect_forecast(command: Str, mill: Str, lines: [Str]) {
+  expect_report(command, mill, lines, warning: forecast_from(1))
+}
+
 test "a price adds a column of values, aligned on the right" with scenarios {
-  expect_report("timing mill --price 450", one_day_each(), [
+  expect_forecast("timing mill --price 450", one_day_each(), [
     "group  grower  delivered  left  sweetness  sugar    gain   value",
     "River  Ann             4     0      10.00  4.000  -0.200  -90.00",
     "River  Bob             4     0      11.00  4.400   0.200   90.00",
@@ -585,7 +593,7 @@ test "a price adds a column of values, aligned on the right" with scenarios {
 test "a value is rounded to the nearest cent" with scenarios {
   river = group_json("River", 2, [("Ann", 2), ("Bob", 3), ("Cy", 1)], rounds: 1)
   mill = ripening_mill(3, 2, [river]).replace(`_load": 10`, `_load": 22.5`)
-  expect_report("timing mill --price 431.86 --csv", mill, [
+  expect_forecast("timing mill --price 431.86 --csv", mill, [
     priced_header,
     `"River","Ann","2","0","10.00","4.500","-0.450","-194.34"`,
     "River,Bob,3,0,11.33,7.650,0.225,97.17",
@@ -593,7 +601,7 @@ test "a value is rounded to the nearest cent" with scenarios {
   ])
 
   // The nearest cents to -202.725, 101.3625 and 101.3625 add up to zero, with the tie to the even.
-  expect_report("timing mill --price 450.5 --csv", mill, [
+  expect_forecast("timing mill --price 450.5 --csv", mill, [
     priced_header,
     `"River","Ann","2","0","10.00","4.500","-0.450","-202.72"`,
     "River,Bob,3,0,11.33,7.650,0.225,101.36",
@@ -606,7 +614,7 @@ test "the mill pays out just what it takes, even if the nearest cents wouldn't" 
   mill = ripening_mill(3, 2, [river]).replace(`_load": 10`, `_load": 22.5`)
 
   // The exact figures are -202.509, 101.2545 and 101.2545.
-  expect_report("timing mill --price 450.02 --csv", mill, [
+  expect_forecast("timing mill --price 450.02 --csv", mill, [
     priced_header,
     `"River","Ann","2","0","10.00","4.500","-0.450","-202.51"`,
     "River,Bob,3,0,11.33,7.650,0.225,101.26",
@@ -616,7 +624,7 @@ test "the mill pays out just what it takes, even if the nearest cents wouldn't" 
 
 test "half a cent of a value goes to the even figure" with scenarios {
   mill = ripening_mill(2, 1, [group_json("River", 1, [("Ann", 1), ("Bob", 1)])])
-  expect_report("timing mill --price 450.12", mill.replace(`_load": 10`, `_load": 25`), [
+  expect_forecast("timing mill --price 450.12", mill.replace(`_load": 10`, `_load": 25`), [
     "group  grower  delivered  left  sweetness  sugar    gain   value",
     "River  Ann             1     0      10.00  2.500  -0.125  -56.26",
     "River  Bob             1     0      11.00  2.750   0.125   56.26",
@@ -638,11 +646,12 @@ test "values follow the diary, as far as the day that's given" with scenarios {
       "Ridge  Cy              0     0             0.000   0.000      0.00",
     ],
     `[{"date": "2027-07-01", "setbacks": [{"type": "rain", "group": "River"}]}]`,
+    warning: forecast_from(2),
   )
 }
 
 test "a loss that's worth nothing has no minus sign" with scenarios {
-  expect_report("timing mill --price 0.01 --csv", one_day_each(), [
+  expect_forecast("timing mill --price 0.01 --csv", one_day_each(), [
     priced_header,
     `"River","Ann","4","0","10.00","4.000","-0.200","0.00"`,
     "River,Bob,4,0,11.00,4.400,0.200,0.00",
@@ -650,7 +659,7 @@ test "a loss that's worth nothing has no minus sign" with scenarios {
 }
 
 test "with no growers, a price still adds its heading" with scenarios {
-  expect_report("timing mill --price 450 --csv", ripening_mill(2, 4, []), [priced_header])
+  expect_forecast("timing mill --price 450 --csv", ripening_mill(2, 4, []), [priced_header])
 }
 
 test "a price may have up to two decimal places, and the last price counts" with scenarios {
@@ -662,7 +671,7 @@ test "a price may have up to two decimal places, and the last price counts" with
     ("1 --price=450", "90.00"),
   )
 
-  expect_report("timing mill --csv --price {price}", one_day_each(), [
+  expect_forecast("timing mill --csv --price {price}", one_day_each(), [
     priced_header,
     `"River","Ann","4","0","10.00","4.000","-0.200",` + "\"-{value}\"",
     "River,Bob,4,0,11.00,4.400,0.200,{value}",
@@ -692,12 +701,17 @@ test "allotments and visits refuse a price, like any option that they don't know
   })
 }
 
-test "a price changes no other column, and no warning" (price: Price) with scenarios {
-  arguments = each("mill", "mill --diary diary", "mill --diary diary --through 2027-07-01")
+test "a price changes no other column, and no other warning" (price: Price) with scenarios {
+  (arguments, warning) = each(
+    ("mill", forecast_from(1)),
+    ("mill --diary diary", ""),
+    ("mill --diary diary --through 2027-07-01", ""),
+  )
+
   with_tool(() => {
     plain = run_command("timing {arguments} --csv")
     priced = run_command("timing {arguments} --csv --price {price}")
-    expect (priced.exit_code, priced.stderr) == (0, plain.stderr)
+    expect (priced.exit_code, priced.stderr) == (0, warning + plain.stderr)
     expect priced.stdout.lines().map(line => line.cut_last(',').0).join("\n") + "\n" == plain.stdout
   })
 }
@@ -706,8 +720,6 @@ test "a price changes no other column, and no warning" (price: Price) with scena
 fn four_days() -> Text {
   ripening_mill(4, 4, [group_json("River", 4, [("Ann", 6), ("Bob", 6)])])
 }
-
-fn forecast_from(day: Int) -> Text { "cane-shares: the values are a forecast from {july(day)}\n" }
 
 test "values are a forecast from the day after the diary's latest entry" with scenarios {
   skipped = `{"date": "2027-07-01", "setbacks": `

@@ -14,10 +14,11 @@ def day(number):
     return str(datetime.date(2027, 6, 1) + datetime.timedelta(number))
 
 
-def report(command, *options):
+def report(command, *options, warning=""):
     arguments = [os.environ["PROGRAM"], command, "mill.json", "--diary", "diary.json", "--csv"]
-    output = subprocess.run([*arguments, *options], check=True, stdout=subprocess.PIPE, text=True).stdout
-    return list(csv.DictReader(io.StringIO(output)))
+    result = subprocess.run([*arguments, *options], capture_output=True, text=True)
+    assert (result.returncode, result.stderr) == (0, warning), result.stderr
+    return list(csv.DictReader(io.StringIO(result.stdout)))
 
 
 groups = []
@@ -46,7 +47,8 @@ estimates = {grower["name"]: grower["estimate"] for group in groups for grower i
 
 
 def check_values(timing, price):
-    priced = report("timing", "--price", price)
+    warning = f"cane-shares: the values are a forecast from {day(len(diary))}\n"
+    priced = report("timing", "--price", price, warning=warning)
     values = [Decimal(row.pop("value")) for row in priced]
     assert priced == timing
     assert sum(values) == 0

@@ -25,6 +25,7 @@ expect_text out 'River,Costa,180,0,'
 # The values that README.md gives.
 expect_exit 0 "$PROGRAM" timing "$example/mill.json" --diary "$example/diary.json" --price 450.50
 grep -A 5 '^group  grower .* value$' "$example/../README.md" | diff - out
+sed -n 's/^    \(cane-shares: the values\)/\1/p' "$example/../README.md" | diff - err
 
 # The figures that README.md gives for rounds.
 expect_exit 0 "$PROGRAM" visits "$example/rounds.json" --through 2027-08-10
