@@ -798,3 +798,62 @@ test "a reader that stops early is still warned of a forecast" with scenarios {
     expect process.stderr() == forecast_from(1)
   })
 }
+
+// Ann and Bob are each allotted five loads on the first day.
+fn three_days() -> Text {
+  ripening_mill(3, 10, [group_json("River", 10, [("Ann", 10), ("Bob", 10)])])
+}
+
+fn missed_json(grower: Str, loads: Int, cause: Str) -> Text {
+  """
+    \{"type": "missed", "grower": "{grower}", "loads": {loads}, "cause": "{cause}"}
+    """
+}
+
+fn entry_json(day: Int, setbacks: [Text]) -> Text {
+  "\{\"date\": \"{july(day)}\", \"setbacks\": [{setbacks.join(", ")}]}"
+}
+
+fn expect_repeat(command: Str, entries: [Text], day: Int, grower: Str) {
+  with_tool(() => {
+    write_file("mill", three_days())
+    write_file("diary", "[{entries.join(", ")}]")
+    expect run_command("{command} mill --diary diary --csv") == CommandResult {
+      exit_code: 1,
+      stderr: "cane-shares: diary: {july(day)}: \"{grower}\" has more than one missed setback for "
+        + "the same cause, so enter one total\n",
+    }
+  })
+}
+
+test "a miss that's repeated in a second entry is refused" with scenarios {
+  // Twice three is also more than Ann's allotment, but the repeat is what has to be mended.
+  entry = entry_json(1, [missed_json("Ann", each(2, 0, 3), "choice")])
+  expect_repeat(each("allotments", "timing", "visits"), [entry, entry], 1, "Ann")
+}
+
+test "a miss that's repeated with other loads and another spelling is refused" with scenarios {
+  setbacks: List<Text> = [
+    missed_json("Ann", 1, "rain"),
+    missed_json("Bob", 1, "rain"),
+    missed_json("ann ", 2, "rain"),
+  ]
+  expect_repeat("timing", [entry_json(2, setbacks)], 2, "ann ")
+}
+
+test "misses by another grower, on another day or for another cause aren't repeats" with scenarios {
+  first = entry_json(1, [
+    missed_json("Ann", 1, "rain"),
+    missed_json("Ann", 2, "breakdown"),
+    missed_json("Bob", 1, "rain"),
+  ])
+  second = entry_json(2, [missed_json("Ann", 1, "rain")])
+  expect_allotments(three_days(), "[{first}, {second}]", "--csv", [
+    "2027-07-01,River,Ann,5,0,0,0,0,2",
+    "2027-07-01,River,Bob,5,0,0,0,0,4",
+    "2027-07-02,River,Ann,6,0,0,3,0,5",
+    "2027-07-02,River,Bob,4,0,0,1,0,4",
+    "2027-07-03,River,Ann,3,0,0,1,0,3",
+    "2027-07-03,River,Bob,2,0,0,0,0,2",
+  ])
+}
