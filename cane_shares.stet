@@ -74,6 +74,7 @@ pub type NameError = names.NameError
 pub type NameKind = names.Kind
 pub type NoticeError = notices.NoticeError
 pub type MoreThanAllotted = setbacks.MoreThanAllotted
+pub type RepeatedMiss = setbacks.RepeatedMiss
 pub type SeasonIsOver = season.SeasonIsOver
 pub type BadEntry = diary.BadEntry
 

@@ -1,6 +1,7 @@
 import ./notices { GroupLoads, GrowerLoads, MillLoads }
 import ./samples { july, small_mill }
 import ./season { Mill }
+import ./setbacks { Breakdown, Cause, Rain, Shortfall, Stoppage }
 
 fn deliveries(diary: Str, through: Date? = none) -> List<List<Int>> {
   var season = Season.new(small_mill())
@@ -63,6 +64,47 @@ test "the setbacks of every entry for a date count" {
      \{"date": "2027-07-01", "setbacks": [\{"type": "mill_stoppage", "capacity": 3}]}]
     """
   expect deliveries(diary, july(1)) == [[0, 0, 3]]
+}
+
+type Trouble = stoppage | rain_on_all | rain | breakdown | missed(Cause)
+type Few = Int where 0 <= it <= 2
+
+fn setback_of(trouble: Trouble, loads: Few, grower: Str, group: Str) -> Setback {
+  match trouble {
+    :stoppage => :mill_stoppage(Stoppage { capacity: loads })
+    :rain_on_all => :rain(Rain { capacity: loads })
+    :rain => :rain(Rain { group, capacity: loads })
+    :breakdown => :breakdown(Breakdown { group, capacity: loads })
+    :missed(cause) => :missed(Shortfall { grower, loads, cause })
+  }
+}
+
+test "any setback that's entered twice is refused, or changes nothing" (
+  trouble: Trouble,
+  loads: Few,
+  other: (Trouble, Few),
+) {
+  once: List<Setback> = [
+    setback_of(trouble, loads, "Cho", "South"),
+    setback_of(other.0, other.1, "Bob", "North"),
+  ]
+  (grower, group) = each(("Cho", "South"), (" CHO", "south "))
+  again = setback_of(trouble, loads, grower, group)
+  entries: List<Entry> = if each(false, true) {
+    [Entry { date: july(1), setbacks: once + [again] }]
+  } else {
+    [Entry { date: july(1), setbacks: [again] }, Entry { date: july(1), setbacks: once }]
+  }
+
+  var season = Season.new(small_mill()), expected = Season.new(small_mill())
+  if trouble is :missed(_) {
+    expect replay(edit season, entries) fails BadEntry { date: Date { day: 1, .. }, .. }
+  } else {
+    expect replay(edit season, entries)
+      == replay(edit expected, [Entry { date: july(1), setbacks: once }])
+  }
+
+  expect season == expected
 }
 
 test "a bad entry is named by its date" {

@@ -7,7 +7,7 @@ import ./notices { GroupLoads, GrowerLoads, MillLoads, NoticeError }
 import ./rounds { Rounds }
 import ./samples { group, july, mill }
 import ./season { Mill, Season, Visit }
-import ./setbacks { Breakdown, Cause, Rain, Setback, Shortfall, Stoppage }
+import ./setbacks { Breakdown, Cause, Rain, RepeatedMiss, Setback, Shortfall, Stoppage }
 
 const groups: List<Text> = ["North", "South", "West"]
 const usual_mill = 10
@@ -125,6 +125,19 @@ fn disturb(edit plan: Plan, farms: [Farm], events: [Event]) -> List<Setback> {
   setbacks
 }
 
+// The same setbacks, with one total for each grower and cause.
+fn as_totals(setbacks: [Setback]) -> List<Setback> {
+  var totals = Map<(Text, Cause), Int>()
+  for setback in setbacks {
+    if setback is :missed(miss) {
+      totals.get_or_insert((miss.grower, miss.cause), 0) += miss.loads
+    }
+  }
+
+  setbacks.filter(setback => setback is not :missed(_))
+    + totals.map(((grower, cause), loads) => Setback.missed(Shortfall { grower, loads, cause }))
+}
+
 // Five growers in three groups.
 fn without_rounds(crops: [Crop]) -> Mill {
   mill(31, usual_mill, [
@@ -160,7 +173,15 @@ fn compare_with_model(figures: Mill, days: Days) {
 
   for number, events in days {
     var plan = open_day(edit season, edit farms, harvesters, events)
-    setbacks = disturb(edit plan, farms, events)
+    var setbacks = disturb(edit plan, farms, events)
+    totals = as_totals(setbacks)
+    if totals.size < setbacks.size {
+      before = copy season
+      expect season.close_day(setbacks) fails RepeatedMiss { .. }
+      expect season == before
+      setbacks = totals
+    }
+
     expected = List.filled_by(farms.size, who => plan.delivery(who, farms[who]))
     expect season.allotments() == expected.map(delivery => delivery.allotment)
     expect season.close_day(setbacks).deliveries

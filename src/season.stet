@@ -8,7 +8,8 @@ import ./names { NameError, Names }
 import ./notices { GrowerLoads, Notice, NoticeError }
 import ./rounds { Harvester, Round, Rounds, Stop }
 import ./setbacks {
-  MoreThanAllotted, Setback, are_possible, arrivals, group_left, mill_left, missed_loads,
+  MoreThanAllotted, RepeatedMiss, Setback, are_possible, arrivals, group_left, mill_left,
+  missed_loads,
 }
 import ./sharing { Capacity, Request }
 import ./timing { LoadWeight, Tally, Tonnes }
@@ -430,7 +431,7 @@ pub fn Delivery.loads(self) -> Loads {
 // Records that today's allotments were delivered, apart from what the setbacks cost, and moves on
 // to the next day.
 pub fn Season.close_day(edit self, setbacks: [Setback] = []) -> DayReport
-    fails MoreThanAllotted | NameError | SeasonIsOver {
+    fails MoreThanAllotted | NameError | RepeatedMiss | SeasonIsOver {
   spec before = old self
   claim succeeds == (before.today() is not none and before.deliveries(setbacks) succeeds)
   claim if fails { identical(self, before) }

@@ -28,6 +28,15 @@ pub MoreThanAllotted is Shown {
   }
 }
 
+// A repeat can't be told from a second miss, so a day has one total for each grower and cause.
+pub data RepeatedMiss { grower: Text }
+
+pub RepeatedMiss is Shown {
+  fn text(self) -> Text {
+    "\"{@grower}\" has more than one missed setback for the same cause, so enter one total"
+  }
+}
+
 // Returns what each grower missed of their allotment, which is their request's `ready`.
 //
 // A load is lost at the first step that fails it: the grower, then the group's machines, and then
@@ -305,7 +314,8 @@ spec fn owed_as(cause: Cause) -> Priority {
   }
 }
 
-// Whether every name is known, and nobody is said to have missed more than they were allotted.
+// Whether every name is known, no miss is repeated, and nobody is said to have missed more than
+// they were allotted.
 pub spec fn are_possible(
   setbacks: [Setback],
   allotted: [Request],
@@ -313,12 +323,50 @@ pub spec fn are_possible(
   groups: Names,
 ) -> Bool {
   (every setback in setbacks { has_known_names(setback, growers, groups) })
+    and has_no_repeat(setbacks, growers)
     and every at, request in allotted {
       reported(setbacks, growers, at, :stoppage)
           + reported(setbacks, growers, at, :field)
           + reported(setbacks, growers, at, :choice)
         <= request.ready
     }
+}
+
+spec fn has_no_repeat(setbacks: [Setback], growers: Names) -> Bool {
+  every at, later in setbacks {
+    every earlier in 0..at { not is_same_miss(setbacks[earlier], later, growers) }
+  }
+}
+
+spec fn is_same_miss(one: Setback, other: Setback, growers: Names) -> Bool {
+  one is :missed(first)
+    and other is :missed(second)
+    and growers.find(first.grower) is some(grower)
+    and growers.find(second.grower) == grower
+    and first.cause == second.cause
+}
+
+// If I enter any setback again, that's refused, or it changes nobody's misses and no capacity.
+pub proof fn no_setback_counts_twice(
+  setbacks: [Setback],
+  again: Size,
+  allotted: [Request],
+  growers: Names,
+  groups: Names,
+) {
+  require again < setbacks.size
+
+  spec twice = setbacks + [setbacks[again]]
+  claim if are_possible(twice, allotted, growers, groups) {
+    every grower: Int, priority: Priority {
+      reported(twice, growers, grower, priority) == reported(setbacks, growers, grower, priority)
+    }
+  }
+
+  claim every planned: Int { mill_left(planned, twice) == mill_left(planned, setbacks) }
+  claim every planned: Int, group: Int {
+    group_left(planned, twice, groups, group) == group_left(planned, setbacks, groups, group)
+  }
 }
 
 spec fn has_known_names(setback: Setback, growers: Names, groups: Names) -> Bool {
