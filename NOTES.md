@@ -28,6 +28,7 @@
 14. My value is always less than a cent from my gain times the price.
 15. A price changes nobody's loads, sugar or gain.
 16. I'm never shown values for days past the diary's end without a warning.
+17. Entering the same setback twice never changes a report unnoticed.
 
 ## Other rules that a user would notice
 - Cut cane outranks standing cane that's owed from a stoppage, even if its grower missed a delivery
@@ -92,6 +93,7 @@
   In both, a tie goes to the even figure.
 - Names ignore case and spaces at either end. No two growers, and no two groups, may share one.
 - With `--date` or `--through`, later diary entries are checked only for their form and their dates.
+  So a repeated miss is refused only by a report that reaches its day.
 - `--diary` is refused if it's given more than once, even for the same file. Of any other option
   that's repeated, the last counts.
 - In CSV, a name that a spreadsheet would run as a formula has a ' put before it.

@@ -74,6 +74,11 @@ changes in the diary and leave the mill's file alone.
 | `rain` | `group`, `capacity` | The same, and for each group if none is named |
 | `missed` | `grower`, `loads`, `cause` | One grower's loads, missed by `mill_stoppage`, `rain`, `breakdown` or `choice` |
 
+**A day may have only one `missed` setback for each grower and `cause`,** since the diary can't tell a
+repeat from a second miss. Enter one total. A second is refused whatever its `loads`, in the same
+entry or another, and however the name is spelled. `rain` and `breakdown` are different causes.
+Repeating any other setback changes nothing.
+
 **Trouble that's known by morning belongs in a `group_capacity` notice,** which gives the room to
 others. Room that a setback frees isn't handed out that day, and the group is allotted more the next
 day to catch up, so several days of it can cost a mill dearly. In the example mill, `rain` setbacks
@@ -219,9 +224,11 @@ Proved of a season, from one day to the next:
   owed ones are remembered, and a larger estimate brings them back in the opposite order before it
   adds any ordinary load. If a grower has several estimates in one morning, only the last counts.
 - A notice or a setback is refused exactly when the season is over, a name is unknown, a figure
-  doesn't fit the grower's account or allotment, or an estimate takes a group in rounds past a
-  billion loads. One that's refused leaves the season as it was. In a diary, none of that day's other
-  news is kept either.
+  doesn't fit the grower's account or allotment, a day has two `missed` setbacks for one grower and
+  cause, or an estimate takes a group in rounds past a billion loads. One that's refused leaves the
+  season as it was. In a diary, none of that day's other news is kept either.
+- A setback that's entered again is refused, or changes neither the capacity that's left nor the loads
+  that anyone is said to have missed. That the reports are then the same is only tested.
 - Gains and losses add up to exactly zero. Each is within a kilogram of the exact figure for the
   loads and sugar that were recorded.
 

@@ -130,6 +130,9 @@ pub fn missed_loads(
     succeeds and every lost in result { lost == Missed {} }
   }
 
+  // This comes first, since a repeat may also be what takes a grower past their allotment.
+  refuse_repeats(setbacks, growers)
+
   var missed = List.filled(allotted.size, Missed {})
   var coming = copy allotted, actual = planned
   for done, setback in setbacks {
@@ -211,6 +214,25 @@ pub fn missed_loads(
   }
 
   all_missed
+}
+
+fn refuse_repeats(setbacks: [Setback], growers: Names) fails RepeatedMiss {
+  claim succeeds == has_no_repeat(setbacks, growers)
+
+  var seen = Set<(Size, Cause)>()
+  for done, setback in setbacks {
+    invariant has_no_repeat(setbacks[..done], growers)
+    invariant every at: Size, cause: Cause {
+      seen.has((at, cause)) == any earlier in setbacks[..done] {
+        earlier is :missed(miss) and growers.find(miss.grower) == at and miss.cause == cause
+      }
+    }
+
+    :missed(shortfall) = setback else continue
+    grower = growers.find(shortfall.grower) else continue  // The caller refuses an unknown name.
+    if seen.has((grower, shortfall.cause)) { fail RepeatedMiss { grower: shortfall.grower } }
+    seen.add((grower, shortfall.cause))
+  }
 }
 
 // Returns the loads of each grower that their group can still send, and then those of them that the

@@ -12,7 +12,8 @@ cp "$library/example/mill.json" "$library/example/diary.json" src
 cat > src/main.stet << 'END'
 import json
 import mill/cane_shares {
-  Entry, GrowerLoads, Mill, Money, NameError, Price, Rounds, Season, Visit, replay,
+  Entry, GrowerLoads, Mill, Money, NameError, Price, RepeatedMiss, Rounds, Season, Setback,
+  Shortfall, Visit, replay,
 }
 
 const mill: [u8] = embed "mill.json"
@@ -23,6 +24,9 @@ fn main() {
   season.note(:cut(GrowerLoads { grower: "Nobody", loads: 1 })) catch NameError(problem) {
     Console.print("{problem}")
   }
+
+  miss = Setback.missed(Shortfall { grower: "Evans", loads: 3, cause: :choice })
+  _ = season.close_day([miss, miss]) catch RepeatedMiss(problem) { Console.print("{problem}") }
 
   Console.print("{season.allotments().sum(allotment => Int(allotment.loads))} loads")
   _ = season.close_day()
@@ -45,6 +49,7 @@ END
 stet run > out
 diff out - << 'END'
 no grower is named "Nobody"
+"Evans" has more than one missed setback for the same cause, so enter one total
 40 loads
 2 more days
 Costa gained 2.927
