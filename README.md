@@ -74,6 +74,12 @@ changes in the diary and leave the mill's file alone.
 | `rain` | `group`, `capacity` | The same, and for each group if none is named |
 | `missed` | `grower`, `loads`, `cause` | One grower's loads, missed by `mill_stoppage`, `rain`, `breakdown` or `choice` |
 
+**Enter a day's setbacks before the next day's allotments are issued.** Every run starts again from
+the first day, so a late or corrected entry rewrites the days after it. The reports then show loads
+that were never issued as delivered, with no warning, and sugar, gains and values rest on those. In
+the example mill with no diary, Alvarez is allotted 13 loads on July 6. Add rain on River for July 5
+afterwards, and the report says that Alvarez delivered 19.
+
 **A day may have only one `missed` setback for each grower and `cause`,** since the diary can't tell a
 repeat from a second miss. Enter one total. A second is refused whatever its `loads`, in the same
 entry or another, and however the name is spelled. `rain` and `breakdown` are different causes.

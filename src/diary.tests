@@ -155,3 +155,14 @@ test "a notice gives a wet group's room to others and a setback doesn't, as READ
   wet_days = replay(edit season, entries, july(14))[10..]
   expect wet_days.map(day => day.deliveries.sum(delivery => Int(delivery.loads()))) == crushed
 }
+
+test "a late entry rewrites the days after it, as README.md says" {
+  (entries, delivered) = each(
+    ("[]", 13),
+    (`[{"date": "2027-07-05", "setbacks": [{"type": "rain", "group": "River"}]}]`, 19),
+  )
+
+  var season = Season.new(json.decode_strict<Mill>(example_mill))
+  alvarez = replay(edit season, json.decode_strict<List<Entry>>(entries), july(6))[5].deliveries[0]
+  expect (alvarez.allotment.grower, Int(alvarez.loads())) == ("Alvarez", delivered)
+}
