@@ -57,8 +57,8 @@ are in truckloads.
 
 **The diary** ([example](example/diary.json)) is optional, and has an entry for each day on which
 something happened. Any other day is taken to go as allotted, so past the diary's end the reports
-are a forecast. Every run starts again from the first day, so once the season is under way, put
-changes in the diary and leave the mill's file alone.
+are a forecast. Once the season is under way, put changes in the diary, apart from
+[three that it can't make](#editing-the-mills-file).
 
 | `notices`, known before allotting | Fields | Meaning |
 |-|-|-|
@@ -90,6 +90,22 @@ others. Room that a setback frees isn't handed out that day, and the group is al
 day to catch up, so several days of it can cost a mill dearly. In the example mill, `rain` setbacks
 on River from July 11 to 14 leave it crushing 19, 10, 10 and 10 loads of 40. With notices that set
 River's capacity to 0, Ridge sends 28 on each of those days.
+
+## Editing the mill's file
+
+The diary can't lengthen the season, add a grower or correct the sweetness curve. These three edits to
+the mill's file do, and change no earlier day's loads:
+
+- **Add a later period of capacity.** The curve has to reach its last day, so that may need a point too.
+- **Add a grower with an `estimate` of 0,** and give their crop in an `estimate` notice on the day that
+  they join.
+- **Correct the curve.** That does change sugar, gains and values, on earlier days too.
+
+Any other edit, such as to an estimate, a capacity or `rounds`, can rewrite days that have gone by.
+
+**Put the measured curve in before settling pay.** Nothing warns that a curve is still a forecast. With
+the example diary and a price of 450, Costa's value is 1317.15, but it's 2250.90 if the peak really came
+ten days later.
 
 ## What a gain is worth
 
@@ -266,6 +282,7 @@ Only tested:
 - That a valid mill is accepted, and that each day's capacity and sweetness follow from its periods
   and its curve.
 - That every diary entry is applied, on its own date and in the order given.
+- That the three edits to the mill's file change no earlier day's loads.
 - Which spellings count as the same name, and a grower's average sweetness in the timing report.
 - The rows of the visits report, with their dates and loads, and that working out a route always ends.
 - Which values are rounded the other way, and that the largest gains can be valued without overflow.

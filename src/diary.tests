@@ -1,6 +1,8 @@
+import ./calendar { Percent, Period }
 import ./notices { GroupLoads, GrowerLoads, MillLoads }
+import ./rounds { Rounds }
 import ./samples { july, small_mill }
-import ./season { Mill }
+import ./season { Grower, Mill }
 import ./setbacks { Breakdown, Cause, Rain, Shortfall, Stoppage }
 
 fn deliveries(diary: Str, through: Date? = none) -> List<List<Int>> {
@@ -165,4 +167,44 @@ test "a late entry rewrites the days after it, as README.md says" {
   var season = Season.new(json.decode_strict<Mill>(example_mill))
   alvarez = replay(edit season, json.decode_strict<List<Entry>>(entries), july(6))[5].deliveries[0]
   expect (alvarez.allotment.grower, Int(alvarez.loads())) == ("Alvarez", delivered)
+}
+
+test "the edits to the mill's file that README.md allows change no earlier day's loads" (
+  days: [((Subject, Figure)?, (Trouble, Few)?); 8],
+  counts: [Rounds?; 2],
+  place: Few,
+  peak: Percent,
+) {
+  var figures = small_mill(days: 8)
+  for at, count in counts { figures.groups[at].rounds = count }
+
+  // The diary has each drawn entry that the season accepts.
+  var season = Season.new(figures), entries = List<Entry>(), issued = List<DayReport>()
+  for number, (news, trouble) in days {
+    var entry = Entry { date: july(number + 1) }
+    if news is some((subject, loads)) { entry.notices.push(notice_on(subject, loads)) }
+    if trouble is some((kind, loads)) {
+      entry.setbacks.push(setback_of(kind, loads, "Bob", "North"))
+    }
+
+    issued.append(replay(edit season, [entry], entry.date) catch _ {
+      issued.push(season.close_day())
+      continue
+    })
+
+    entries.push(entry)
+  }
+
+  figures.capacity.push(Period { from: july(each(9, 11)), to: july(12), loads: 20 })
+  figures.groups[0].growers.insert(place, Grower { name: "Dee", estimate: 0 })
+  entries.push(Entry {
+    date: july(9),
+    notices: [:estimate(GrowerLoads { grower: "Dee", loads: 9 })],
+  })
+
+  figures.sweetness[1].percent = peak
+
+  var edited = Season.new(figures)
+  expect replay(edit edited, entries)[..8].map(day => day.deliveries)
+    == issued.map(day => day.deliveries)
 }

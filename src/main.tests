@@ -857,3 +857,26 @@ test "misses by another grower, on another day or for another cause aren't repea
     "2027-07-03,River,Bob,2,0,0,0,0,2",
   ])
 }
+
+test "a grower who is added with no crop joins on the day of their estimate" with scenarios {
+  mill = """
+    \{"tonnes_per_load": 10,
+     "capacity": [\{"from": "2027-07-01", "to": "2027-07-02", "loads": 4},
+                  \{"from": "2027-07-03", "to": "2027-07-03", "loads": 4}],
+     "sweetness": [\{"date": "2027-07-01", "percent": 10}, \{"date": "2027-07-02", "percent": 11},
+                   \{"date": "2027-07-03", "percent": 9}],
+     "groups": [{group_json("River", 4, [("Ann", 4), ("Bob", 4), ("Cy", 0)])}]}
+    """
+  entries =
+    `[{"date": "2027-07-02", "notices": [{"type": "estimate", "grower": "Cy", "loads": 4}]}]`
+  expect_allotments(mill, entries, "--csv", [
+    "2027-07-01,River,Ann,2,0,0,0,0,2",
+    "2027-07-01,River,Bob,2,0,0,0,0,2",
+    "2027-07-02,River,Ann,1,0,0,0,0,1",
+    "2027-07-02,River,Bob,1,0,0,0,0,1",
+    "2027-07-02,River,Cy,2,0,0,0,0,2",
+    "2027-07-03,River,Ann,1,0,0,0,0,1",
+    "2027-07-03,River,Bob,1,0,0,0,0,1",
+    "2027-07-03,River,Cy,2,0,0,0,0,2",
+  ])
+}

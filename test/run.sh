@@ -26,6 +26,12 @@ expect_text out 'River,Costa,180,0,'
 expect_exit 0 "$PROGRAM" timing "$example/mill.json" --diary "$example/diary.json" --price 450.50
 grep -A 5 '^group  grower .* value$' "$example/../README.md" | diff - out
 sed -n 's/^    \(cane-shares: the values\)/\1/p' "$example/../README.md" | diff - err
+for case in 2027-09-10:1317.15 2027-09-20:2250.90; do
+  sed "s/2027-09-10/${case%:*}/" "$example/mill.json" > mill.json
+  expect_exit 0 "$PROGRAM" timing mill.json --diary "$example/diary.json" --price 450
+  grep Costa out > costa
+  expect_text costa " ${case#*:}"
+done
 
 # The figures that README.md gives for rounds.
 expect_exit 0 "$PROGRAM" visits "$example/rounds.json" --through 2027-08-10
