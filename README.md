@@ -190,6 +190,12 @@ to the farms at the end of the route:
 |-|-|-|-|-|-|
 | The largest gain or loss, in tonnes | 39.747 | 236.736 | 0.405 | 0.155 | 0.015 |
 
+**Without rounds, very small crops all come up at once,** since a crop of one load isn't due until the
+others are halfway through theirs. In the example mill, move 300 of Alvarez's loads to a new group of
+300 one-load growers, with a capacity of 3. It gets nothing until September 4, and 81 of them never
+deliver. `"rounds": 1` spreads such a group over the season: this one then starts on July 1, and all
+300 deliver.
+
 ## The library
 
 In your own project, run `stet add FOLDER mill/cane_shares` with this folder, and then write

@@ -1,7 +1,8 @@
+import ./accounts { Loads }
 import ./calendar { Percent, Period }
 import ./notices { GroupLoads, GrowerLoads, MillLoads }
 import ./rounds { Rounds }
-import ./samples { july, small_mill }
+import ./samples { group, july, small_mill }
 import ./season { Grower, Mill }
 import ./setbacks { Breakdown, Cause, Rain, Shortfall, Stoppage }
 
@@ -207,4 +208,21 @@ test "the edits to the mill's file that README.md allows change no earlier day's
   var edited = Season.new(figures)
   expect replay(edit edited, entries)[..8].map(day => day.deliveries)
     == issued.map(day => day.deliveries)
+}
+
+test "one-load crops come up at once unless they're in rounds, as README.md says" {
+  (count, first_day, delivered) = each((none, "2027-09-04", 219), (Rounds.of(1), "2027-07-01", 300))
+  var figures = json.decode_strict<Mill>(example_mill)
+  figures.groups[0].growers[0].estimate -= 300
+  figures.groups.push(
+    group("Small", 3, List.filled_by(300, at => ("Grower {at}", Loads(1))), count)
+  )
+
+  var season = Season.new(figures)
+  dates = replay(edit season, []).flat_map(
+    report => report.deliveries
+      .filter(delivery => delivery.allotment.group == "Small")
+      .map(_ => report.day.date)
+  )
+  expect ("{dates[0]}", dates.size) == (first_day, delivered)
 }

@@ -880,3 +880,20 @@ test "a grower who is added with no crop joins on the day of their estimate" wit
     "2027-07-03,River,Cy,2,0,0,0,0,2",
   ])
 }
+
+test "one round spreads a group of one-load crops over the season" with scenarios {
+  mill = ripening_mill(4, 3, [
+    group_json("River", 3, [("Ann", 8)]),
+    group_json("Hill", 1, [("Bo", 1), ("Cy", 1), ("Di", 1), ("Ed", 1)], rounds: 1),
+  ])
+  expect_allotments(mill, "[]", "--csv", [
+    "2027-07-01,River,Ann,2,0,0,0,0,2",
+    "2027-07-01,Hill,Bo,1,0,0,0,0,1",
+    "2027-07-02,River,Ann,2,0,0,0,0,2",
+    "2027-07-02,Hill,Cy,1,0,0,0,0,1",
+    "2027-07-03,River,Ann,2,0,0,0,0,2",
+    "2027-07-03,Hill,Di,1,0,0,0,0,1",
+    "2027-07-04,River,Ann,2,0,0,0,0,2",
+    "2027-07-04,Hill,Ed,1,0,0,0,0,1",
+  ])
+}
