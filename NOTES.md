@@ -1,11 +1,7 @@
 # Notes
 
 ## Open questions about the spec
-- **Should values add up to zero, even if one then isn't the nearest cent?** The ticket for `--price`
-  rounds each to the nearest cent, which can break rule 7. At 450.50, the example mill and diary would
-  take 1376.27 from some growers' pay and add 1376.28 to the others'. Rule 7 is kept, so in just those
-  reports, as few values as possible are rounded the other way. To have the nearest cent always, limit
-  rule 7 to tonnes of sugar, and the mill then bears the difference.
+None.
 
 ## Rules that must always hold
 1. Neither the mill nor a harvesting group is allotted more truckloads in a day than it can handle.
@@ -17,7 +13,9 @@
    round loads, a group in rounds competes as one grower, and its route says whose they are.
 5. None of the mill's capacity goes unallotted while I have cane and my group has room.
 6. No load of mine is forgotten or counted twice, and I'm never allotted more than I have left.
-7. What some growers gain from timing is exactly what the others lose, in sugar and in value.
+7. What some growers gain from timing is exactly what the others lose, in sugar and in value. Gains and
+   values add up to zero even if a value then isn't the nearest cent, or two growers with the same
+   deliveries are a kilogram apart.
 8. No estimate forgets a load that I'm owed, or changes its cause. One that's dropped comes back
    before any ordinary load is added.
 9. No estimate makes me owed a load that I never missed, or more loads than I have left.
