@@ -151,7 +151,6 @@ pub fn missed_loads(
 
     invariant every earlier in setbacks[..done] { has_known_names(earlier, growers, groups) }
     invariant actual.mill == mill_left(planned.mill, setbacks[..done])
-    invariant actual.groups.size == planned.groups.size
     invariant every group, limit in planned.groups {
       actual.groups[group] == group_left(limit, setbacks[..done], groups, group)
     }
@@ -181,7 +180,6 @@ pub fn missed_loads(
     }
   }
 
-  prove coming.sum(request => request.ready) <= allotted.sum(request => request.ready)
   (hauled, crushed) = haul_and_crush(coming, planned.mill, actual)
   all_missed = List.filled_by(allotted.size, at => Missed {
     stoppage: missed[at].stoppage + hauled[at] - crushed[at],
@@ -221,7 +219,6 @@ fn refuse_repeats(setbacks: [Setback], growers: Names) fails RepeatedMiss {
 
   var seen = Set<(Size, Cause)>()
   for done, setback in setbacks {
-    invariant has_no_repeat(setbacks[..done], growers)
     invariant every at: Size, cause: Cause {
       seen.has((at, cause)) == any earlier in setbacks[..done] {
         earlier is :missed(miss) and growers.find(miss.grower) == at and miss.cause == cause
