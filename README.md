@@ -255,8 +255,9 @@ Proved of a season, from one day to the next:
   doesn't fit the grower's account or allotment, a day has two `missed` setbacks for one grower and
   cause, or an estimate takes a group in rounds past a billion loads. One that's refused leaves the
   season as it was. In a diary, none of that day's other news is kept either.
-- A setback that's entered again is refused, or changes neither the capacity that's left nor the loads
-  that anyone is said to have missed. That the reports are then the same is only tested.
+- A setback that's entered again, after the day's others, is refused, or changes neither the capacity
+  that's left nor the loads that anyone is said to have missed. That the reports are then the same is
+  only tested.
 - Gains and losses add up to exactly zero. Each is within a kilogram of the exact figure for the
   loads and sugar that were recorded.
 
@@ -277,10 +278,11 @@ Proved of rounds, on each day that's closed:
 - No mill is accepted in which a group in rounds has more than a billion loads.
 
 Proved of the command:
-- It never prints values that count a day after the diary's latest entry without first printing on
-  standard error. What that warning says, and that it's given at no other time, are only tested.
+- If it replays the season past the diary's latest entry, it prints no values without first printing
+  on standard error. What that warning says, that it's given at no other time, and that the values
+  count just the days that were replayed, are only tested.
 
-The other proofs are about library calls that return. They don't rule out a panic: some indexes and sums
+The other proofs are about library calls that return. None rules out a panic: some indexes and sums
 are checked at run time, and so are the arguments of a caller who builds an `Account` or a `Delivery`
 of their own.
 
