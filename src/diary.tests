@@ -1,10 +1,9 @@
 import ./accounts { Loads }
 import ./calendar { Percent, Period }
-import ./notices { GroupLoads, GrowerLoads, MillLoads }
 import ./rounds { Rounds }
-import ./samples { group, july, small_mill }
+import ./samples { Subject, UpTo12, UpTo2, estimate, group, july, miss, notice_on, small_mill }
 import ./season { Grower, Mill }
-import ./setbacks { Breakdown, Cause, Rain, Shortfall, Stoppage }
+import ./setbacks { Breakdown, Cause, Rain, Stoppage }
 
 fn deliveries(diary: Str, through: Date? = none) -> List<List<Int>> {
   var season = Season.new(small_mill())
@@ -33,19 +32,7 @@ test "a later notice replaces an earlier one, in the same entry or another" {
   expect deliveries(diary, july(1)) == [[1, 1, 2]]
 }
 
-type Subject = cut_cane | crop | mill_capacity | group_capacity
-type Figure = Int where 0 <= it <= 12
-
-fn notice_on(subject: Subject, loads: Figure) -> Notice {
-  match subject {
-    :cut_cane => :cut(GrowerLoads { grower: "Bob", loads })
-    :crop => :estimate(GrowerLoads { grower: "Ann", loads })
-    :mill_capacity => :mill_capacity(MillLoads { loads })
-    :group_capacity => :group_capacity(GroupLoads { group: "South", loads })
-  }
-}
-
-test "the notices of every entry for a date count, in order" (news: List<List<(Subject, Figure)>>) {
+test "the notices of every entry for a date count, in order" (news: List<List<(Subject, UpTo12)>>) {
   entries = news.map(items => Entry {
     date: july(1),
     notices: items.map(((subject, loads)) => notice_on(subject, loads)),
@@ -70,22 +57,21 @@ test "the setbacks of every entry for a date count" {
 }
 
 type Trouble = stoppage | rain_on_all | rain | breakdown | missed(Cause)
-type Few = Int where 0 <= it <= 2
 
-fn setback_of(trouble: Trouble, loads: Few, grower: Str, group: Str) -> Setback {
+fn setback_of(trouble: Trouble, loads: UpTo2, grower: Str, group: Str) -> Setback {
   match trouble {
     :stoppage => :mill_stoppage(Stoppage { capacity: loads })
     :rain_on_all => :rain(Rain { capacity: loads })
     :rain => :rain(Rain { group, capacity: loads })
     :breakdown => :breakdown(Breakdown { group, capacity: loads })
-    :missed(cause) => :missed(Shortfall { grower, loads, cause })
+    :missed(cause) => miss(grower, loads, cause)
   }
 }
 
 test "any setback that's entered twice is refused, or changes nothing" (
   trouble: Trouble,
-  loads: Few,
-  other: (Trouble, Few),
+  loads: UpTo2,
+  other: (Trouble, UpTo2),
 ) {
   once: List<Setback> = [
     setback_of(trouble, loads, "Cho", "South"),
@@ -171,9 +157,9 @@ test "a late entry rewrites the days after it, as README.md says" {
 }
 
 test "the edits to the mill's file that README.md allows change no earlier day's loads" (
-  days: [((Subject, Figure)?, (Trouble, Few)?); 8],
+  days: [((Subject, UpTo12)?, (Trouble, UpTo2)?); 8],
   counts: [Rounds?; 2],
-  place: Few,
+  place: UpTo2,
   peak: Percent,
 ) {
   var figures = small_mill(days: 8)
@@ -198,11 +184,7 @@ test "the edits to the mill's file that README.md allows change no earlier day's
 
   figures.capacity.push(Period { from: july(each(9, 11)), to: july(12), loads: 20 })
   figures.groups[0].growers.insert(place, Grower { name: "Dee", estimate: 0 })
-  entries.push(Entry {
-    date: july(9),
-    notices: [:estimate(GrowerLoads { grower: "Dee", loads: 9 })],
-  })
-
+  entries.push(Entry { date: july(9), notices: [estimate("Dee", 9)] })
   figures.sweetness[1].percent = peak
 
   var edited = Season.new(figures)

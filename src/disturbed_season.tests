@@ -5,7 +5,7 @@ import ./accounts { Loads }
 import ./model { Farm, Harvester, Plan, Why, count_by_reason }
 import ./notices { GroupLoads, GrowerLoads, MillLoads, NoticeError }
 import ./rounds { Rounds }
-import ./samples { group, july, mill }
+import ./samples { UpTo12, UpTo40, group, july, mill }
 import ./season { Mill, Season, Visit }
 import ./setbacks { Breakdown, Cause, Rain, RepeatedMiss, Setback, Shortfall, Stoppage }
 
@@ -15,21 +15,19 @@ const usual_group = 6
 
 type Grower = Int where 0 <= it <= 4
 type Group = Int where 0 <= it <= 2
-type Few = Int where 0 <= it <= 12
-type Crop = Int where 0 <= it <= 40
 
 // What a new estimate leaves to deliver. One that's below zero has to be refused.
 type Left = Int where -2 <= it <= 40
 
 type Event =
-  | cut(Grower, Few)
+  | cut(Grower, UpTo12)
   | estimate(Grower, Left)
-  | mill_capacity(Few)
-  | group_capacity(Group, Few)
-  | stoppage(Few)
-  | rain(Group?, Few)
-  | breakdown(Group, Few)
-  | missed(Grower, Few, Cause)
+  | mill_capacity(UpTo12)
+  | group_capacity(Group, UpTo12)
+  | stoppage(UpTo12)
+  | rain(Group?, UpTo12)
+  | breakdown(Group, UpTo12)
+  | missed(Grower, UpTo12, Cause)
 
 type Days = List<List<Event>> where it.size <= 31
 
@@ -138,17 +136,12 @@ fn as_totals(setbacks: [Setback]) -> List<Setback> {
     + totals.map(((grower, cause), loads) => Setback.missed(Shortfall { grower, loads, cause }))
 }
 
-// Five growers in three groups.
-fn without_rounds(crops: [Crop]) -> Mill {
-  mill(31, usual_mill, [
-    group("North", usual_group, [("Ann", crops[0]), ("Bob", crops[1])]),
-    group("South", usual_group, [("Cho", crops[2]), ("Dee", crops[3])]),
-    group("West", usual_group, [("Eve", crops[4])]),
-  ])
-}
-
-// The same growers, each in any of the groups, and each group in any number of rounds or none.
-fn with_rounds(crops: [Crop], homes: [Group], counts: [Rounds?]) -> Mill {
+// Five growers in three groups. `homes` has each grower's group, and `counts` each group's rounds.
+fn five_growers(
+  crops: [UpTo40],
+  homes: [Group] = [0, 0, 1, 1, 2],
+  counts: [Rounds?] = [none, none, none],
+) -> Mill {
   names: List<Text> = ["Ann", "Bob", "Cho", "Dee", "Eve"]
   mill(31, usual_mill, List.filled_by(3, at => {
     growers = [0, 1, 2, 3, 4].filter(who => homes[who] == at)
@@ -206,8 +199,8 @@ fn compare_with_model(figures: Mill, days: Days) {
   }
 }
 
-test "any season agrees with the model" (crops: [Crop; 5], days: Days) {
-  compare_with_model(without_rounds(crops), days)
+test "any season agrees with the model" (crops: [UpTo40; 5], days: Days) {
+  compare_with_model(five_growers(crops), days)
 }
 
 fn draw_event(edit rng: random.Rng) -> Event {
@@ -227,9 +220,9 @@ fn draw_event(edit rng: random.Rng) -> Event {
 // Generated values lean toward short seasons and empty fields, where few growers are owed at once.
 test "a full season with trouble on most days agrees with the model" (seed: u32) {
   var rng = random.new(seed)
-  crops = List.filled_by(5, _ => Crop(10 + rng.below(31)))
+  crops = List.filled_by(5, _ => UpTo40(10 + rng.below(31)))
   days = List.filled_by(31, _ => List.filled_by(rng.below(6), _ => draw_event(edit rng)))
-  compare_with_model(without_rounds(crops), days)
+  compare_with_model(five_growers(crops), days)
 }
 
 // An estimate only drops owed loads when it leaves hardly any cane, which the tests above seldom
@@ -242,24 +235,24 @@ test "a season of low estimates that keep changing agrees with the model" (seed:
     else => draw_event(edit rng)
   }))
 
-  compare_with_model(without_rounds([10, 10, 10, 10, 10]), days)
+  compare_with_model(five_growers([10, 10, 10, 10, 10]), days)
 }
 
 test "any season in rounds agrees with the model" (
-  crops: [Crop; 5],
+  crops: [UpTo40; 5],
   homes: [Group; 5],
   counts: [Rounds?; 3],
   days: Days,
 ) {
-  compare_with_model(with_rounds(crops, homes, counts), days)
+  compare_with_model(five_growers(crops, homes, counts), days)
 }
 
 // A few rounds make long visits, and small equal crops make ties.
 test "a full season in a few rounds, with trouble on most days, agrees with the model" (seed: u32) {
   var rng = random.new(seed)
-  crops = List.filled_by(5, _ => Crop(10 * rng.below(5)))
+  crops = List.filled_by(5, _ => UpTo40(10 * rng.below(5)))
   homes = List.filled_by(5, _ => Group(rng.below(3)))
   counts = List.filled_by(3, _ => Rounds.of(rng.below(5)))
   days = List.filled_by(31, _ => List.filled_by(rng.below(6), _ => draw_event(edit rng)))
-  compare_with_model(with_rounds(crops, homes, counts), days)
+  compare_with_model(five_growers(crops, homes, counts), days)
 }

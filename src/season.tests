@@ -1,11 +1,17 @@
 import ./names { NameError }
 import ./notices { GroupLoads, MillLoads }
-import ./samples { group, july, mill, small_mill }
-import ./setbacks { Breakdown, Cause, MoreThanAllotted, Rain, Shortfall, Stoppage }
+import ./samples {
+  Subject, UpTo12, UpTo2, cut, estimate, group, july, mill, miss, notice_on, small_mill,
+}
+import ./setbacks { Breakdown, Cause, MoreThanAllotted, Rain, Stoppage }
 
 fn Season.loads(self) -> List<Loads> { @allotments().map(allotment => allotment.loads) }
 
 fn Season.left(self) -> List<Loads> { @members.map(member => member.account.left()) }
+
+fn Season.owed(self) -> List<Missed> { @members.map(member => member.account.owed) }
+
+fn Season.gains(self) -> List<Tonnes> { @outcomes().map(outcome => outcome.gain) }
 
 fn Season.finish(edit self) {
   while @today() is not none { _ = @close_day() }
@@ -46,12 +52,6 @@ test "a grower can't be in two groups" {
     group("A", 1, [("Ann", 1)]),
     group("B", 1, [("Ann", 1)]),
   ])) fails NameError.repeated(:grower, "Ann")
-}
-
-fn Season.owed(self) -> List<Missed> { @members.map(member => member.account.owed) }
-
-fn miss(grower: Str, loads: Loads, cause: Cause) -> Setback {
-  :missed(Shortfall { grower, loads, cause })
 }
 
 test "a stoppage is shared fairly, and restored the next day" {
@@ -148,10 +148,6 @@ test "a setback that can't be right is refused, and the day stays open" {
   expect season.today()?.date == july(1)
 }
 
-fn cut(grower: Str, loads: Loads) -> Notice { :cut(GrowerLoads { grower, loads }) }
-
-fn estimate(grower: Str, loads: Loads) -> Notice { :estimate(GrowerLoads { grower, loads }) }
-
 test "cut cane goes first, within its group's capacity, and the others then draw level" {
   var season = Season.new(small_mill())
   season.note(cut("Ann", 10))
@@ -195,8 +191,6 @@ test "a notice that contradicts the account is refused" {
   season.finish()
   expect season.note(cut("Ann", 0)) fails SeasonIsOver {}
 }
-
-fn Season.gains(self) -> List<Tonnes> { @outcomes().map(outcome => outcome.gain) }
 
 test "growers who advance together neither gain nor lose" {
   var season = Season.new(small_mill())
@@ -242,23 +236,10 @@ test "an estimate that's corrected the same morning writes off nothing" {
   expect season.owed()[2] == owed
 }
 
-type Subject = cut_cane | crop | mill_capacity | group_capacity
-type Figure = Int where 0 <= it <= 12
-type Lost = Int where 0 <= it <= 2
-
-fn notice_on(subject: Subject, loads: Figure) -> Notice {
-  match subject {
-    :cut_cane => cut("Ann", loads)
-    :crop => estimate("Ann", loads)
-    :mill_capacity => :mill_capacity(MillLoads { loads })
-    :group_capacity => :group_capacity(GroupLoads { group: "All", loads })
-  }
-}
-
 test "a notice that's replaced the same morning leaves no trace" (
-  lost: [Lost; 3],
-  earlier: List<Figure>,
-  last: Figure,
+  lost: [UpTo2; 3],
+  earlier: List<UpTo12>,
+  last: UpTo12,
 ) {
   var season = Season.new(mill(2, 6, [group("All", 6, [("Ann", 10)])]))
   _ = season.close_day([
@@ -270,10 +251,10 @@ test "a notice that's replaced the same morning leaves no trace" (
   subject = each(Subject.all)
   var corrected = copy season
   for loads in earlier + [last] {
-    corrected.note(notice_on(subject, loads)) catch NoticeError(_) {}
+    corrected.note(notice_on(subject, loads, cut_by: "Ann", group: "All")) catch NoticeError(_) {}
   }
 
-  season.note(notice_on(subject, last)) catch NoticeError(_) { return }
+  season.note(notice_on(subject, last, cut_by: "Ann", group: "All")) catch NoticeError(_) { return }
   expect corrected == season
 }
 

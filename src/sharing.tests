@@ -1,5 +1,6 @@
 import ./accounts { Missed }
 import ./rounds { Harvester, Rounds }
+import ./samples { UpTo4, UpTo40 }
 
 // A grower who has had some allotments, and asks for all that's left.
 fn grower(
@@ -111,16 +112,14 @@ test "a group's progress is compared exactly in the largest crops" {
   expect share(group + [grower(999_999_999, delivered: 999_999_998)], 1) == [0, 0, 1]
 }
 
-type Few = Int where 0 <= it <= 4
-
 data Farm {
   is_in_second_group: Bool,
-  delivered: Few,
-  stoppage: Few,
-  field: Few,
-  ordinary: Few,
-  choice: Few,
-  cut: Few,
+  delivered: UpTo4,
+  stoppage: UpTo4,
+  field: UpTo4,
+  ordinary: UpTo4,
+  choice: UpTo4,
+  cut: UpTo4,
 }
 
 fn Farm.left(self) -> Int { @stoppage + @field + @ordinary + @choice }
@@ -157,9 +156,12 @@ fn model(farms: [Farm], mill: Int, groups: [Int]) -> List<Int> {
   given
 }
 
-type Room = Int where 0 <= it <= 40
-
-test "matches a model that sorts every load" (farms: List<Farm>, mill: Room, a: Room, b: Room) {
+test "matches a model that sorts every load" (
+  farms: List<Farm>,
+  mill: UpTo40,
+  a: UpTo40,
+  b: UpTo40,
+) {
   requests = farms.map(
     farm => grower(
       farm.delivered + farm.left(),

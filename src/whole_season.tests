@@ -1,12 +1,10 @@
 // Runs generated seasons, and checks the rules on what a user of the library is told.
 import ./accounts { Loads }
 import ./notices { GroupLoads, GrowerLoads, MillLoads }
-import ./samples { group, mill }
+import ./samples { UpTo12, UpTo40, estimate, group, mill, miss }
 import ./season { Allotment, Season }
-import ./setbacks { Breakdown, Cause, Rain, Setback, Shortfall, Stoppage }
+import ./setbacks { Breakdown, Cause, Rain, Setback, Stoppage }
 
-type Few = Int where 0 <= it <= 12
-type Crop = Int where 0 <= it <= 40
 type Who = Int where 0 <= it <= 3
 
 const growers: List<Text> = ["Ann", "Bob", "Cho", "Dee"]
@@ -16,14 +14,14 @@ fn group_of(who: Who) -> Str {
 }
 
 data Day {
-  mill: Few,
-  north: Few,
-  cut: (Who, Few)?,
-  new_estimate: (Who, Crop)?,
-  stoppage: Few?,
-  rain: Few?,
-  south_breakdown: Few?,
-  shortfall: (Who, Few, Cause)?,
+  mill: UpTo12,
+  north: UpTo12,
+  cut: (Who, UpTo12)?,
+  new_estimate: (Who, UpTo40)?,
+  stoppage: UpTo12?,
+  rain: UpTo12?,
+  south_breakdown: UpTo12?,
+  shortfall: (Who, UpTo12, Cause)?,
 }
 
 type Days = List<Day> where it.size <= 31
@@ -39,18 +37,14 @@ fn Day.setbacks(self, allotments: [Allotment]) -> List<Setback> {
   }
 
   if @shortfall is some((who, loads, cause)) {
-    setbacks.push(:missed(Shortfall {
-      grower: growers[who],
-      loads: min(loads, allotments[who].loads),
-      cause,
-    }))
+    setbacks.push(miss(growers[who], min(loads, allotments[who].loads), cause))
   }
 
   setbacks
 }
 
 test "whatever happens, capacity is kept to and every load is accounted for" (
-  crops: [Crop; 4],
+  crops: [UpTo40; 4],
   days: Days,
 ) {
   var season = Season.new(mill(31, 10, [
@@ -65,10 +59,7 @@ test "whatever happens, capacity is kept to and every load is accounted for" (
     season.note(:group_capacity(GroupLoads { group: "North", loads: day.north }))
     if day.new_estimate is some((who, standing)) {
       left[who] = cut[who] + standing
-      season.note(:estimate(GrowerLoads {
-        grower: growers[who],
-        loads: delivered[who] + left[who],
-      }))
+      season.note(estimate(growers[who], delivered[who] + left[who]))
     }
 
     if day.cut is some((who, loads)) {
@@ -113,8 +104,8 @@ test "whatever happens, capacity is kept to and every load is accounted for" (
 }
 
 test "on a smooth season, no two growers are ever more than half a load each apart" (
-  crops: List<Crop>,
-  daily: Few,
+  crops: List<UpTo40>,
+  daily: UpTo12,
 ) {
   members = List.filled_by(crops.size, at => ("Grower {at}", Loads(crops[at])))
   var season = Season.new(mill(31, daily, [group("All", daily, members)]))
