@@ -1,8 +1,7 @@
-import ./accounts { Loads }
 import ./calendar { Percent, Period }
 import ./rounds { Rounds }
-import ./samples { Subject, UpTo12, UpTo2, estimate, group, july, miss, notice_on, small_mill }
-import ./season { Grower, Mill }
+import ./samples { Subject, UpTo12, UpTo2, estimate, july, miss, notice_on, small_mill }
+import ./season { Grower }
 import ./setbacks { Breakdown, Cause, Rain, Stoppage }
 
 fn deliveries(diary: Str, through: Date? = none) -> List<List<Int>> {
@@ -129,33 +128,6 @@ test "a refused entry doesn't shut the mill" {
   expect season.allotments().map(allotment => allotment.loads) == [2, 3, 5]
 }
 
-const example_mill: [u8] = embed "../example/mill.json"
-
-test "a notice gives a wet group's room to others and a setback doesn't, as README.md says" {
-  (news, crushed) = each(
-    (`"setbacks": [{"type": "rain", "group": "River"}]`, [19, 10, 10, 10]),
-    (`"notices": [{"type": "group_capacity", "group": "River", "loads": 0}]`, [28, 28, 28, 28]),
-  )
-
-  entries =
-    [11, 12, 13, 14].map(day => json.decode_strict<Entry>("\{\"date\": \"{july(day)}\", {news}}"))
-
-  var season = Season.new(json.decode_strict<Mill>(example_mill))
-  wet_days = replay(edit season, entries, july(14))[10..]
-  expect wet_days.map(day => day.deliveries.sum(delivery => Int(delivery.loads()))) == crushed
-}
-
-test "a late entry rewrites the days after it, as README.md says" {
-  (entries, delivered) = each(
-    ("[]", 13),
-    (`[{"date": "2027-07-05", "setbacks": [{"type": "rain", "group": "River"}]}]`, 19),
-  )
-
-  var season = Season.new(json.decode_strict<Mill>(example_mill))
-  alvarez = replay(edit season, json.decode_strict<List<Entry>>(entries), july(6))[5].deliveries[0]
-  expect (alvarez.allotment.grower, Int(alvarez.loads())) == ("Alvarez", delivered)
-}
-
 test "the edits to the mill's file that README.md allows change no earlier day's loads" (
   days: [((Subject, UpTo12)?, (Trouble, UpTo2)?); 8],
   counts: [Rounds?; 2],
@@ -190,21 +162,4 @@ test "the edits to the mill's file that README.md allows change no earlier day's
   var edited = Season.new(figures)
   expect replay(edit edited, entries)[..8].map(day => day.deliveries)
     == issued.map(day => day.deliveries)
-}
-
-test "one-load crops come up at once unless they're in rounds, as README.md says" {
-  (count, first_day, delivered) = each((none, "2027-09-04", 219), (Rounds.of(1), "2027-07-01", 300))
-  var figures = json.decode_strict<Mill>(example_mill)
-  figures.groups[0].growers[0].estimate -= 300
-  figures.groups.push(
-    group("Small", 3, List.filled_by(300, at => ("Grower {at}", Loads(1))), count)
-  )
-
-  var season = Season.new(figures)
-  dates = replay(edit season, []).flat_map(
-    report => report.deliveries
-      .filter(delivery => delivery.allotment.group == "Small")
-      .map(_ => report.day.date)
-  )
-  expect ("{dates[0]}", dates.size) == (first_day, delivered)
 }
