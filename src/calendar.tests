@@ -1,10 +1,4 @@
-import ./samples { july }
-
-fn period(from: Int, to: Int, loads: Loads = 10) -> Period {
-  Period { from: july(from), to: july(to), loads }
-}
-
-fn reading(day: Int, percent: Percent) -> Reading { Reading { date: july(day), percent } }
+import ./samples { july, period, reading }
 
 fn flat() -> List<Reading> { [reading(1, 12), reading(31, 12)] }
 

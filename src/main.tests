@@ -1,23 +1,14 @@
 // These tests run the real main on a simulated machine.
 import server/scenarios { CommandResult, run_command, start_command, write_file }
-import ./samples { july }
-
-// Two days at 10% and 14%, with room for all eight loads if nothing goes wrong.
-const mill_json = `{"tonnes_per_load": 20,`
-  + `"capacity": [{"from": "2027-07-01", "to": "2027-07-02", "loads": 4}],`
-  + `"sweetness": [{"date": "2027-07-01", "percent": 10}, {"date": "2027-07-02", "percent": 14}],`
-  + `"groups": [{"name": "North", "capacity": 4, "growers": `
-  + `[{"name": "Ann", "estimate": 4}, {"name": "Bob", "estimate": 4}]}]}`
-
-const diary_json = `[{"date": "2027-07-01", "setbacks": `
-  + `[{"type": "missed", "grower": "Bob", "loads": 2, "cause": "mill_stoppage"}]},`
-  + `{"date": "2027-07-02", "notices": [{"type": "cut", "grower": "Ann", "loads": 1}]}]`
-
-const two_left = "cane-shares: the season ends with 2 loads undelivered\n"
-
-fn with_tool(scene: fn()) {
-  scenarios.run(main, autostart: false, files: [("mill", mill_json), ("diary", diary_json)], scene)
+import ./accounts { Loads }
+import ./command {
+  allotments_header, entry_json, first_day_stopped, five_loads_each, list_json, mill_json,
+  missed_json, refusal, report, ripening_mill, run_tool, usual_diary, usual_mill, with_tool,
 }
+import ./samples { group, july, period, reading }
+
+const one_left = "cane-shares: the season ends with 1 load undelivered\n"
+const two_left = "cane-shares: the season ends with 2 loads undelivered\n"
 
 test "allotments lists each day, or just one" with scenarios {
   header = "date        group  grower  allotted  cut  stoppage  field  choice  delivered\n"
@@ -93,22 +84,18 @@ table Mistake     | good: Str               | bad: Str                   | messa
 
 test "a mistake in the mill exits with 1, and says where" with scenarios {
   mistake = each(Mistake.all)
-  (before, some(after)) = mill_json.cut_text(mistake.good) else panic("the mill has that text")
+  contents = mill_json(usual_mill())
+  (before, some(after)) = contents.cut_text(mistake.good) else panic("the mill has that text")
   with_tool(() => {
     write_file("mill", "{before}{mistake.bad}{after}")
-    expect run_command("timing mill")
-      == CommandResult { exit_code: 1, stderr: "cane-shares: mill: {mistake.message}\n" }
+    expect run_command("timing mill") == refusal("mill: {mistake.message}")
   })
 }
 
 test "a mistake in the diary exits with 1, and prints no report" with scenarios {
-  with_tool(() => {
-    write_file("diary", diary_json.replace(`"loads": 2`, `"loads": 3`))
-    expect run_command("allotments mill --diary diary") == CommandResult {
-      exit_code: 1,
-      stderr: "cane-shares: diary: 2027-07-01: \"Bob\" can't miss more than the 2 loads allotted\n",
-    }
-  })
+  entries = list_json([entry_json(1, [missed_json("Bob", 3, "mill_stoppage")])])
+  expect run_tool("allotments mill --diary diary", diary: entries)
+    == refusal(`diary: 2027-07-01: "Bob" can't miss more than the 2 loads allotted`)
 }
 
 test "a notice that can't be right is named by its date and its grower" with scenarios {
@@ -124,11 +111,9 @@ test "a notice that can't be right is named by its date and its grower" with sce
     (`"cut", "grower": "Cho", "loads": 1`, `no grower is named "Cho"`),
   )
 
-  with_tool(() => {
-    write_file("diary", diary_json.replace(`"cut", "grower": "Ann", "loads": 1`, notice))
-    expect run_command("timing mill --diary diary")
-      == CommandResult { exit_code: 1, stderr: "cane-shares: diary: 2027-07-02: {message}\n" }
-  })
+  entries = `[{"date": "2027-07-02", "notices": [{"type": ` + notice + "}]}]"
+  expect run_tool("timing mill --diary diary", diary: entries)
+    == refusal("diary: 2027-07-02: {message}")
 }
 
 test "damaged input is read or refused, and never crashes the tool" (
@@ -136,33 +121,14 @@ test "damaged input is read or refused, and never crashes the tool" (
   position: u16,
   new_byte: u8?,
 ) with scenarios {
-  var input = copy (if is_diary { diary_json } else { mill_json }).bytes
+  contents: Text = if is_diary { usual_diary } else { mill_json(usual_mill()) }
+  var input = copy contents.bytes
   at = Int(position) % input.size
   if new_byte is some(byte) { input[at] = byte } else { input.truncate(at) }
   with_tool(() => {
     write_file(if is_diary { "diary" } else { "mill" }, input)
     result = run_command("timing mill --diary diary")
     expect if result.stdout.is_empty() { result.exit_code == 1 } else { result.exit_code == 0 }
-  })
-}
-
-// Ten loads a day at 12%, from the first of July, for two growers in one group.
-fn river_mill(days: Int = 5, ann: Int = 20, bob: Int = 20) -> Text {
-  """
-    \{"tonnes_per_load": 24,
-     "capacity": [\{"from": "2027-07-01", "to": "2027-07-0{days}", "loads": 10}],
-     "sweetness": [\{"date": "2027-07-01", "percent": 12},
-                   \{"date": "2027-07-0{days}", "percent": 12}],
-     "groups": [\{"name": "River", "capacity": 10, "growers":
-                 [\{"name": "Ann", "estimate": {ann}}, \{"name": "Bob", "estimate": {bob}}]}]}
-    """
-}
-
-fn expect_allotments(mill: Str, entries: Str, options: Str, rows: [Str]) {
-  header = "date,group,grower,allotted,cut,stoppage,field,choice,delivered\n"
-  scenarios.run(main, autostart: false, files: [("mill", mill), ("diary", entries)], () => {
-    expect run_command("allotments mill --diary diary {options}")
-      == CommandResult { stdout: header + rows.join("\n") + "\n" }
   })
 }
 
@@ -174,7 +140,9 @@ test "a stoppage is still owed after an estimate is cut and put back" with scena
        \{"type": "estimate", "grower": "Ann", "loads": 2}, \{"type": "mill_capacity", "loads": 0}]},
      \{"date": "2027-07-03", "notices": [\{"type": "estimate", "grower": "Ann", "loads": 20}]}]
     """
-  expect_allotments(river_mill(), entries, "--csv --date 2027-07-03", [
+  arguments = "allotments mill --diary diary --csv --date 2027-07-03"
+  expect run_tool(arguments, five_loads_each(), entries) == report([
+    allotments_header,
     "2027-07-03,River,Ann,8,0,5,0,0,8",
     "2027-07-03,River,Bob,2,0,0,0,0,2",
   ])
@@ -187,7 +155,8 @@ test "skipped loads still go last after an estimate is cut and put back" with sc
      \{"date": "2027-07-02", "notices": [\{"type": "estimate", "grower": "Ann", "loads": 0}]},
      \{"date": "2027-07-03", "notices": [\{"type": "estimate", "grower": "Ann", "loads": 20}]}]
     """
-  expect_allotments(river_mill(), entries, "--csv", [
+  expect run_tool("allotments mill --diary diary --csv", five_loads_each(), entries) == report([
+    allotments_header,
     "2027-07-01,River,Ann,5,0,0,0,0,0",
     "2027-07-01,River,Bob,5,0,0,0,0,5",
     "2027-07-02,River,Bob,10,0,0,0,0,10",
@@ -209,15 +178,17 @@ test "dropped loads come back once each, the most urgent first" with scenarios {
      \{"date": "2027-07-04", "notices": [\{"type": "estimate", "grower": "Ann", "loads": 7}]},
      \{"date": "2027-07-05", "notices": [\{"type": "estimate", "grower": "Ann", "loads": 9}]}]
     """
-  expect_allotments(river_mill(days: 6), entries, "--csv", [
-    "2027-07-01,River,Ann,5,0,0,0,0,0",
-    "2027-07-01,River,Bob,5,0,0,0,0,5",
-    "2027-07-02,River,Bob,10,0,0,0,0,10",
-    "2027-07-03,River,Ann,3,0,2,1,0,3",
-    "2027-07-03,River,Bob,5,0,0,0,0,5",
-    "2027-07-04,River,Ann,4,0,0,1,1,4",
-    "2027-07-05,River,Ann,2,0,0,0,0,2",
-  ])
+  expect run_tool("allotments mill --diary diary --csv", five_loads_each(days: 6), entries)
+    == report([
+      allotments_header,
+      "2027-07-01,River,Ann,5,0,0,0,0,0",
+      "2027-07-01,River,Bob,5,0,0,0,0,5",
+      "2027-07-02,River,Bob,10,0,0,0,0,10",
+      "2027-07-03,River,Ann,3,0,2,1,0,3",
+      "2027-07-03,River,Bob,5,0,0,0,0,5",
+      "2027-07-04,River,Ann,4,0,0,1,1,4",
+      "2027-07-05,River,Ann,2,0,0,0,0,2",
+    ])
 }
 
 test "a morning's last estimate brings back only as many loads as it adds" with scenarios {
@@ -230,7 +201,8 @@ test "a morning's last estimate brings back only as many loads as it adds" with 
        \{"type": "estimate", "grower": "Ann", "loads": 20},
        \{"type": "estimate", "grower": "Ann", "loads": 3}]}]
     """
-  expect_allotments(river_mill(), entries, "--csv", [
+  expect run_tool("allotments mill --diary diary --csv", five_loads_each(), entries) == report([
+    allotments_header,
     "2027-07-01,River,Ann,5,0,0,0,0,0",
     "2027-07-01,River,Bob,5,0,0,0,0,5",
     "2027-07-02,River,Ann,2,0,2,0,0,0",
@@ -240,12 +212,9 @@ test "a morning's last estimate brings back only as many loads as it adds" with 
   ])
 }
 
-const stopped_json = `[{"date": "2027-07-01", "setbacks": [{"type": "mill_stoppage"}]}]`
-
 test "a second diary is refused, and doesn't replace the first" with scenarios {
-  with_tool(() => {
-    write_file("mill", river_mill())
-    write_file("first", stopped_json)
+  with_tool(five_loads_each(), () => {
+    write_file("first", first_day_stopped)
     write_file("second", `[{"date": "2027-07-03", "setbacks": [{"type": "rain"}]}]`)
     result = run_command("allotments mill --diary first --diary second --csv")
     expect (result.exit_code, result.stdout) == (2, "")
@@ -278,7 +247,7 @@ test "however diaries are named, one is followed and more are refused" (
   }
 
   with_tool(() => {
-    write_file("stopped", stopped_json)
+    write_file("stopped", first_day_stopped)
     result = run_command(words.join(" "))
     without = run_command("{command} mill --csv")
     match named[..] {
@@ -303,11 +272,9 @@ test "of any other option that's repeated, the last counts" with scenarios {
 }
 
 test "the help doesn't offer a second diary" with scenarios {
-  with_tool(() => {
-    result = run_command(each("--help", "timing -h", "help allotments"))
-    expect result.exit_code == 0
-    expect result.stdout.contains("what has happened so far, as JSON\n")
-  })
+  result = run_tool(each("--help", "timing -h", "help allotments"))
+  expect result.exit_code == 0
+  expect result.stdout.contains("what has happened so far, as JSON\n")
 }
 
 test "cut cane in one entry still goes first when the next changes the capacity" with scenarios {
@@ -316,49 +283,34 @@ test "cut cane in one entry still goes first when the next changes the capacity"
        \{"type": "cut", "grower": "Bob", "loads": 4}, \{"type": "mill_capacity", "loads": 2}]},
      \{"date": "2027-07-01", "notices": [\{"type": "mill_capacity", "loads": 6}]}]
     """
-  expect_allotments(river_mill(), entries, "--csv --date 2027-07-01", [
+  arguments = "allotments mill --diary diary --csv --date 2027-07-01"
+  expect run_tool(arguments, five_loads_each(), entries) == report([
+    allotments_header,
     "2027-07-01,River,Ann,2,0,0,0,0,2",
     "2027-07-01,River,Bob,4,4,0,0,0,4",
   ])
 }
 
 test "the command warns of any cane that's left, even one load" with scenarios {
-  (left, warning) =
-    each((0, ""), (1, "cane-shares: the season ends with 1 load undelivered\n"), (2, two_left))
-
-  with_tool(() => {
-    write_file("mill", river_mill(days: 2, ann: 10, bob: 10 + left))
-    expect run_command("allotments mill").stderr == warning
-    expect run_command("timing mill").stderr == warning
-  })
+  (left, warning) = each((0, ""), (1, one_left), (2, two_left))
+  mill = ripening_mill(2, 10, [group("River", 10, [("Ann", 10), ("Bob", Loads(10 + left))])])
+  expect run_tool("allotments mill", mill).stderr == warning
+  expect run_tool("timing mill", mill).stderr == warning
 }
 
 test "a season that ends one load short still gives its report" with scenarios {
-  with_tool(() => {
-    write_file("mill", river_mill(days: 2, ann: 11, bob: 10))
-    expect run_command("timing mill --csv") == CommandResult {
-      stdout: "group,grower,delivered,left,sweetness,sugar,gain\n"
-        + "River,Ann,10,1,12.00,28.800,0.000\nRiver,Bob,10,0,12.00,28.800,0.000\n",
-      stderr: "cane-shares: the season ends with 1 load undelivered\n",
-    }
-  })
-}
+  mill = Mill {
+    ..ripening_mill(2, 10, [group("River", 10, [("Ann", 11), ("Bob", 10)])]),
+    tonnes_per_load: 24,
+    sweetness: [reading(1, 12), reading(2, 12)],
+  }
 
-// A mill of 10-tonne loads, whose cane is 10% sugar on the first of July and gains a point a day.
-fn ripening_mill(days: Int, loads: Int, groups: [Text]) -> Text {
-  """
-    \{"tonnes_per_load": 10,
-     "capacity": [\{"from": "2027-07-01", "to": "2027-07-0{days}", "loads": {loads}}],
-     "sweetness": [\{"date": "2027-07-01", "percent": 10},
-                   \{"date": "2027-07-0{days}", "percent": {9 + days}}],
-     "groups": [{groups.join(", ")}]}
-    """
-}
-
-fn group_json(name: Str, capacity: Int, growers: [(Text, Int)], rounds: Int? = none) -> Text {
-  listed = growers.map(((grower, loads)) => "\{\"name\": \"{grower}\", \"estimate\": {loads}}")
-  field = if rounds is some(count) { "\"rounds\": {count}, " } else { "" }
-  "\{\"name\": \"{name}\", \"capacity\": {capacity}, {field}\"growers\": [{listed.join(", ")}]}"
+  lines: List<Text> = [
+    "group,grower,delivered,left,sweetness,sugar,gain",
+    "River,Ann,10,1,12.00,28.800,0.000",
+    "River,Bob,10,0,12.00,28.800,0.000",
+  ]
+  expect run_tool("timing mill --csv", mill) == report(lines, one_left)
 }
 
 test "a mill or an estimate that takes a group in rounds past its limit exits with 1"
@@ -371,30 +323,18 @@ test "a mill or an estimate that takes a group in rounds past its limit exits wi
     ),
   )
 
-  with_tool(() => {
-    write_file("mill", ripening_mill(2, 5, [
-      group_json("A", 9, [("Ann", 999_999_990), ("Bob", bob)], rounds: 2),
-    ]))
-    write_file(
-      "diary",
-      `[{"date": "2027-07-02", "notices": [{"type": "estimate", "grower": "Bob", "loads": 11}]}]`,
-    )
-    expect run_command("{each("timing", "visits")} mill --diary diary --csv")
-      == CommandResult { exit_code: 1, stderr: "cane-shares: {problem}\n" }
-  })
-}
-
-fn expect_report(command: Str, mill: Str, lines: [Str], entries: Str = "[]", warning: Str = "") {
-  scenarios.run(main, autostart: false, files: [("mill", mill), ("diary", entries)], () => {
-    expect run_command(command)
-      == CommandResult { stdout: lines.join("\n") + "\n", stderr: warning }
-  })
+  mill =
+    ripening_mill(2, 5, [group("A", 9, [("Ann", 999_999_990), ("Bob", Loads(bob))], rounds: 2)])
+  entries =
+    `[{"date": "2027-07-02", "notices": [{"type": "estimate", "grower": "Bob", "loads": 11}]}]`
+  expect run_tool("{each("timing", "visits")} mill --diary diary --csv", mill, entries)
+    == refusal(problem)
 }
 
 test "a harvester cuts each farm's part in turn, and comes back in reverse" with scenarios {
-  mill = ripening_mill(4, 5, [group_json("A", 9, [("Ann", 8), ("Bob", 4), ("Cy", 5)], rounds: 2)])
-  expect_report("allotments mill --csv", mill, [
-    "date,group,grower,allotted,cut,stoppage,field,choice,delivered",
+  mill = ripening_mill(4, 5, [group("A", 9, [("Ann", 8), ("Bob", 4), ("Cy", 5)], rounds: 2)])
+  expect run_tool("allotments mill --csv", mill) == report([
+    allotments_header,
     "2027-07-01,A,Ann,4,0,0,0,0,4",
     "2027-07-01,A,Bob,1,0,0,0,0,1",
     "2027-07-02,A,Bob,1,0,0,0,0,1",
@@ -408,11 +348,11 @@ test "a harvester cuts each farm's part in turn, and comes back in reverse" with
 
 test "a group in rounds shares the mill as one grower would" with scenarios {
   mill = ripening_mill(5, 5, [
-    group_json("A", 9, [("Ann", 6), ("Bob", 6)], rounds: 1),
-    group_json("B", 9, [("Dee", 12)]),
+    group("A", 9, [("Ann", 6), ("Bob", 6)], rounds: 1),
+    group("B", 9, [("Dee", 12)]),
   ])
-  expect_report("allotments mill --csv", mill, [
-    "date,group,grower,allotted,cut,stoppage,field,choice,delivered",
+  expect run_tool("allotments mill --csv", mill) == report([
+    allotments_header,
     "2027-07-01,A,Ann,3,0,0,0,0,3",
     "2027-07-01,B,Dee,2,0,0,0,0,2",
     "2027-07-02,A,Ann,2,0,0,0,0,2",
@@ -429,11 +369,11 @@ test "a group in rounds shares the mill as one grower would" with scenarios {
 
 test "visits are listed by group and route, as far as they've got" with scenarios {
   mill = ripening_mill(5, 9, [
-    group_json("A", 5, [("Ann", 8), ("Bob", 4), ("Cy", 5)], rounds: 2),
-    group_json("B", 1, [("Dee", 9)]),
-    group_json("C", 3, [("Eve", 1), ("Fay", 0), ("Gus", 10)], rounds: 3),
+    group("A", 5, [("Ann", 8), ("Bob", 4), ("Cy", 5)], rounds: 2),
+    group("B", 1, [("Dee", 9)]),
+    group("C", 3, [("Eve", 1), ("Fay", 0), ("Gus", 10)], rounds: 3),
   ])
-  expect_report("visits mill --through 2027-07-03 --csv", mill, [
+  expect run_tool("visits mill --through 2027-07-03 --csv", mill) == report([
     "group,grower,from,to,round,loads",
     "A,Ann,2027-07-01,2027-07-01,1,4",
     "A,Bob,2027-07-01,2027-07-02,1,2",
@@ -449,60 +389,50 @@ test "visits are listed by group and route, as far as they've got" with scenario
 }
 
 test "cut cane and owed loads go first, and count toward a part" with scenarios {
-  mill = ripening_mill(5, 5, [group_json("A", 9, [("Ann", 12), ("Bob", 4), ("Cy", 6)], rounds: 2)])
+  mill = ripening_mill(5, 5, [group("A", 9, [("Ann", 12), ("Bob", 4), ("Cy", 6)], rounds: 2)])
   entries = """
     [\{"date": "2027-07-01", "setbacks": [
        \{"type": "mill_stoppage", "capacity": 3}]},
      \{"date": "2027-07-02", "notices": [
        \{"type": "cut", "grower": "Bob", "loads": 3}]}]
     """
-  expect_report(
-    "allotments mill --diary diary --csv",
-    mill,
-    [
-      "date,group,grower,allotted,cut,stoppage,field,choice,delivered",
-      "2027-07-01,A,Ann,5,0,0,0,0,3",
-      "2027-07-02,A,Ann,2,0,2,0,0,2",
-      "2027-07-02,A,Bob,3,3,0,0,0,3",
-      "2027-07-03,A,Ann,1,0,0,0,0,1",
-      "2027-07-03,A,Cy,4,0,0,0,0,4",
-      "2027-07-04,A,Ann,2,0,0,0,0,2",
-      "2027-07-04,A,Bob,1,0,0,0,0,1",
-      "2027-07-04,A,Cy,2,0,0,0,0,2",
-      "2027-07-05,A,Ann,4,0,0,0,0,4",
-    ],
-    entries,
-  )
+  expect run_tool("allotments mill --diary diary --csv", mill, entries) == report([
+    allotments_header,
+    "2027-07-01,A,Ann,5,0,0,0,0,3",
+    "2027-07-02,A,Ann,2,0,2,0,0,2",
+    "2027-07-02,A,Bob,3,3,0,0,0,3",
+    "2027-07-03,A,Ann,1,0,0,0,0,1",
+    "2027-07-03,A,Cy,4,0,0,0,0,4",
+    "2027-07-04,A,Ann,2,0,0,0,0,2",
+    "2027-07-04,A,Bob,1,0,0,0,0,1",
+    "2027-07-04,A,Cy,2,0,0,0,0,2",
+    "2027-07-05,A,Ann,4,0,0,0,0,4",
+  ])
 }
 
 test "the harvester's last loads are lost first, and are then owed" with scenarios {
-  mill = ripening_mill(4, 6, [group_json("A", 9, [("Ann", 8), ("Bob", 8)], rounds: 2)])
+  mill = ripening_mill(4, 6, [group("A", 9, [("Ann", 8), ("Bob", 8)], rounds: 2)])
   entries = """
     [\{"date": "2027-07-01", "setbacks": [
        \{"type": "breakdown", "group": "A", "capacity": 3}]},
      \{"date": "2027-07-02", "setbacks": [
        \{"type": "missed", "grower": "Bob", "loads": 2, "cause": "choice"}]}]
     """
-  expect_report(
-    "allotments mill --diary diary --csv",
-    mill,
-    [
-      "date,group,grower,allotted,cut,stoppage,field,choice,delivered",
-      "2027-07-01,A,Ann,4,0,0,0,0,3",
-      "2027-07-01,A,Bob,2,0,0,0,0,0",
-      "2027-07-02,A,Ann,1,0,0,1,0,1",
-      "2027-07-02,A,Bob,5,0,0,2,0,3",
-      "2027-07-03,A,Ann,3,0,0,0,0,3",
-      "2027-07-03,A,Bob,3,0,0,0,0,3",
-      "2027-07-04,A,Ann,1,0,0,0,0,1",
-      "2027-07-04,A,Bob,2,0,0,0,2,2",
-    ],
-    entries,
-  )
+  expect run_tool("allotments mill --diary diary --csv", mill, entries) == report([
+    allotments_header,
+    "2027-07-01,A,Ann,4,0,0,0,0,3",
+    "2027-07-01,A,Bob,2,0,0,0,0,0",
+    "2027-07-02,A,Ann,1,0,0,1,0,1",
+    "2027-07-02,A,Bob,5,0,0,2,0,3",
+    "2027-07-03,A,Ann,3,0,0,0,0,3",
+    "2027-07-03,A,Bob,3,0,0,0,0,3",
+    "2027-07-04,A,Ann,1,0,0,0,0,1",
+    "2027-07-04,A,Bob,2,0,0,0,2,2",
+  ])
 }
 
 test "a larger estimate waits for the next visit, even after the last round" with scenarios {
-  mill = ripening_mill(7, 4, [group_json("A", 9, [("Ann", 6), ("Bob", 8)], rounds: 2)])
+  mill = ripening_mill(7, 4, [group("A", 9, [("Ann", 6), ("Bob", 8)], rounds: 2)])
   entries = """
     [\{"date": "2027-07-01", "setbacks": [
        \{"type": "rain", "capacity": 2}]},
@@ -511,38 +441,29 @@ test "a larger estimate waits for the next visit, even after the last round" wit
      \{"date": "2027-07-05", "notices": [
        \{"type": "estimate", "grower": "Bob", "loads": 11}]}]
     """
-  expect_report(
-    "visits mill --diary diary --csv",
-    mill,
-    [
-      "group,grower,from,to,round,loads",
-      "A,Ann,2027-07-01,2027-07-01,1,3",
-      "A,Bob,2027-07-01,2027-07-03,1,4",
-      "A,Bob,2027-07-03,2027-07-04,2,4",
-      "A,Ann,2027-07-04,2027-07-05,2,7",
-      "A,Bob,2027-07-06,2027-07-06,3,3",
-    ],
-    entries,
-  )
+  expect run_tool("visits mill --diary diary --csv", mill, entries) == report([
+    "group,grower,from,to,round,loads",
+    "A,Ann,2027-07-01,2027-07-01,1,3",
+    "A,Bob,2027-07-01,2027-07-03,1,4",
+    "A,Bob,2027-07-03,2027-07-04,2,4",
+    "A,Ann,2027-07-04,2027-07-05,2,7",
+    "A,Bob,2027-07-06,2027-07-06,3,3",
+  ])
 }
 
 test "visits are lined up for a terminal" with scenarios {
-  expect_report(
-    "visits mill",
-    ripening_mill(2, 9, [group_json("A", 9, [("Ann", 12), ("Bob", 4)], rounds: 1)]),
-    [
-      "group  grower  from        to          round  loads",
-      "A      Ann     2027-07-01  2027-07-02      1     12",
-      "A      Bob     2027-07-02  2027-07-02      1      4",
-    ],
-  )
+  mill = ripening_mill(2, 9, [group("A", 9, [("Ann", 12), ("Bob", 4)], rounds: 1)])
+  expect run_tool("visits mill", mill) == report([
+    "group  grower  from        to          round  loads",
+    "A      Ann     2027-07-01  2027-07-02      1     12",
+    "A      Bob     2027-07-02  2027-07-02      1      4",
+  ])
 }
 
 test "with no visits, only the header is printed" with scenarios {
-  expect_report("visits mill --csv", mill_json, ["group,grower,from,to,round,loads"])
-  expect_report("visits mill", ripening_mill(2, 9, [group_json("A", 9, [], rounds: 3)]), [
-    "group  grower  from  to  round  loads",
-  ])
+  expect run_tool("visits mill --csv", usual_mill()) == report(["group,grower,from,to,round,loads"])
+  expect run_tool("visits mill", ripening_mill(2, 9, [group("A", 9, [], rounds: 3)]))
+    == report(["group  grower  from  to  round  loads"])
 }
 
 test "visits fails and warns just as timing does" with scenarios {
@@ -558,9 +479,8 @@ test "visits fails and warns just as timing does" with scenarios {
     ("diary", 1),
   )
 
-  with_tool(() => {
-    write_file("mill", mill_json.replace(`"estimate": 4}]`, `"estimate": 6}], "rounds": 2`))
-    write_file("diary", stopped_json)
+  mill = Mill { ..usual_mill(), groups: [group("North", 4, [("Ann", 4), ("Bob", 6)], rounds: 2)] }
+  with_tool(mill, first_day_stopped, () => {
     (visits, timing) = (run_command("visits {arguments}"), run_command("timing {arguments}"))
     expect Int(visits.exit_code) == exit_code and Int(timing.exit_code) == exit_code
     expect visits.stderr.replace("visits", "timing") == timing.stderr
@@ -569,21 +489,27 @@ test "visits fails and warns just as timing does" with scenarios {
 }
 
 // Ann has the first day, and loses 0.2 tonnes to Bob.
-fn one_day_each() -> Text {
-  ripening_mill(2, 4, [group_json("River", 4, [("Ann", 4), ("Bob", 4)], rounds: 1)])
+fn one_day_each() -> Mill {
+  ripening_mill(2, 4, [group("River", 4, [("Ann", 4), ("Bob", 4)], rounds: 1)])
+}
+
+// Ann loses 0.45 tonnes, and Bob and Cy each gain half of that.
+fn one_loses_to_two() -> Mill {
+  river = group("River", 2, [("Ann", 2), ("Bob", 3), ("Cy", 1)], rounds: 1)
+  Mill { ..ripening_mill(3, 2, [river]), tonnes_per_load: 22.5 }
 }
 
 const priced_header = "group,grower,delivered,left,sweetness,sugar,gain,value"
 
-fn forecast_from(day: Int) -> Text { "cane-shares: the values are a forecast from {july(day)}\n" }
-
-// With no diary, all of a priced report is a forecast.
-fn expect_forecast(command: Str, mill: Str, lines: [Str]) {
-  expect_report(command, mill, lines, warning: forecast_from(1))
+fn forecast_warning(day: Int) -> Text {
+  "cane-shares: the values are a forecast from {july(day)}\n"
 }
 
+// A report whose values are a forecast from that day on.
+fn forecast(day: Int, lines: [Str]) -> CommandResult { report(lines, forecast_warning(day)) }
+
 test "a price adds a column of values, aligned on the right" with scenarios {
-  expect_forecast("timing mill --price 450", one_day_each(), [
+  expect run_tool("timing mill --price 450", one_day_each()) == forecast(1, [
     "group  grower  delivered  left  sweetness  sugar    gain   value",
     "River  Ann             4     0      10.00  4.000  -0.200  -90.00",
     "River  Bob             4     0      11.00  4.400   0.200   90.00",
@@ -591,9 +517,7 @@ test "a price adds a column of values, aligned on the right" with scenarios {
 }
 
 test "a value is rounded to the nearest cent" with scenarios {
-  river = group_json("River", 2, [("Ann", 2), ("Bob", 3), ("Cy", 1)], rounds: 1)
-  mill = ripening_mill(3, 2, [river]).replace(`_load": 10`, `_load": 22.5`)
-  expect_forecast("timing mill --price 431.86 --csv", mill, [
+  expect run_tool("timing mill --price 431.86 --csv", one_loses_to_two()) == forecast(1, [
     priced_header,
     `"River","Ann","2","0","10.00","4.500","-0.450","-194.34"`,
     "River,Bob,3,0,11.33,7.650,0.225,97.17",
@@ -601,7 +525,7 @@ test "a value is rounded to the nearest cent" with scenarios {
   ])
 
   // The nearest cents to -202.725, 101.3625 and 101.3625 add up to zero, with the tie to the even.
-  expect_forecast("timing mill --price 450.5 --csv", mill, [
+  expect run_tool("timing mill --price 450.5 --csv", one_loses_to_two()) == forecast(1, [
     priced_header,
     `"River","Ann","2","0","10.00","4.500","-0.450","-202.72"`,
     "River,Bob,3,0,11.33,7.650,0.225,101.36",
@@ -610,11 +534,8 @@ test "a value is rounded to the nearest cent" with scenarios {
 }
 
 test "the mill pays out just what it takes, even if the nearest cents wouldn't" with scenarios {
-  river = group_json("River", 2, [("Ann", 2), ("Bob", 3), ("Cy", 1)], rounds: 1)
-  mill = ripening_mill(3, 2, [river]).replace(`_load": 10`, `_load": 22.5`)
-
   // The exact figures are -202.509, 101.2545 and 101.2545.
-  expect_forecast("timing mill --price 450.02 --csv", mill, [
+  expect run_tool("timing mill --price 450.02 --csv", one_loses_to_two()) == forecast(1, [
     priced_header,
     `"River","Ann","2","0","10.00","4.500","-0.450","-202.51"`,
     "River,Bob,3,0,11.33,7.650,0.225,101.26",
@@ -623,35 +544,32 @@ test "the mill pays out just what it takes, even if the nearest cents wouldn't" 
 }
 
 test "half a cent of a value goes to the even figure" with scenarios {
-  mill = ripening_mill(2, 1, [group_json("River", 1, [("Ann", 1), ("Bob", 1)])])
-  expect_forecast("timing mill --price 450.12", mill.replace(`_load": 10`, `_load": 25`), [
-    "group  grower  delivered  left  sweetness  sugar    gain   value",
-    "River  Ann             1     0      10.00  2.500  -0.125  -56.26",
-    "River  Bob             1     0      11.00  2.750   0.125   56.26",
-  ])
+  mill = ripening_mill(2, 1, [group("River", 1, [("Ann", 1), ("Bob", 1)])])
+  expect run_tool("timing mill --price 450.12", Mill { ..mill, tonnes_per_load: 25 })
+    == forecast(1, [
+      "group  grower  delivered  left  sweetness  sugar    gain   value",
+      "River  Ann             1     0      10.00  2.500  -0.125  -56.26",
+      "River  Bob             1     0      11.00  2.750   0.125   56.26",
+    ])
 }
 
 test "values follow the diary, as far as the day that's given" with scenarios {
   mill = ripening_mill(4, 4, [
-    group_json("River", 4, [("Ann", 8)]),
-    group_json("Ridge", 4, [("Bob", 8), ("Cy", 0)]),
+    group("River", 4, [("Ann", 8)]),
+    group("Ridge", 4, [("Bob", 8), ("Cy", 0)]),
   ])
-  expect_report(
-    "timing mill --diary diary --through 2027-07-03 --price 50000",
-    mill,
-    [
-      "group  grower  delivered  left  sweetness  sugar    gain     value",
-      "River  Ann             5     3      11.40  5.700   0.100   5000.00",
-      "Ridge  Bob             5     3      11.00  5.500  -0.100  -5000.00",
-      "Ridge  Cy              0     0             0.000   0.000      0.00",
-    ],
-    `[{"date": "2027-07-01", "setbacks": [{"type": "rain", "group": "River"}]}]`,
-    warning: forecast_from(2),
-  )
+  arguments = "timing mill --diary diary --through 2027-07-03 --price 50000"
+  entries = `[{"date": "2027-07-01", "setbacks": [{"type": "rain", "group": "River"}]}]`
+  expect run_tool(arguments, mill, entries) == forecast(2, [
+    "group  grower  delivered  left  sweetness  sugar    gain     value",
+    "River  Ann             5     3      11.40  5.700   0.100   5000.00",
+    "Ridge  Bob             5     3      11.00  5.500  -0.100  -5000.00",
+    "Ridge  Cy              0     0             0.000   0.000      0.00",
+  ])
 }
 
 test "a loss that's worth nothing has no minus sign" with scenarios {
-  expect_forecast("timing mill --price 0.01 --csv", one_day_each(), [
+  expect run_tool("timing mill --price 0.01 --csv", one_day_each()) == forecast(1, [
     priced_header,
     `"River","Ann","4","0","10.00","4.000","-0.200","0.00"`,
     "River,Bob,4,0,11.00,4.400,0.200,0.00",
@@ -659,7 +577,8 @@ test "a loss that's worth nothing has no minus sign" with scenarios {
 }
 
 test "with no growers, a price still adds its heading" with scenarios {
-  expect_forecast("timing mill --price 450 --csv", ripening_mill(2, 4, []), [priced_header])
+  expect run_tool("timing mill --price 450 --csv", ripening_mill(2, 4, []))
+    == forecast(1, [priced_header])
 }
 
 test "a price may have up to two decimal places, and the last price counts" with scenarios {
@@ -671,7 +590,7 @@ test "a price may have up to two decimal places, and the last price counts" with
     ("1 --price=450", "90.00"),
   )
 
-  expect_forecast("timing mill --csv --price {price}", one_day_each(), [
+  expect run_tool("timing mill --csv --price {price}", one_day_each()) == forecast(1, [
     priced_header,
     `"River","Ann","4","0","10.00","4.000","-0.200",` + "\"-{value}\"",
     "River,Bob,4,0,11.00,4.400,0.200,{value}",
@@ -684,11 +603,9 @@ const bad_prices: List<Text> = [
 ]
 
 test "any other price exits with 2, and prints no report" with scenarios {
-  with_tool(() => {
-    result = run_command("timing mill --price={each(bad_prices)}")
-    expect (result.exit_code, result.stdout) == (2, "")
-    expect result.stderr.contains("--price") and result.stderr.contains("from 0.01 to 50000")
-  })
+  result = run_tool("timing mill --price={each(bad_prices)}")
+  expect (result.exit_code, result.stdout) == (2, "")
+  expect result.stderr.contains("--price") and result.stderr.contains("from 0.01 to 50000")
 }
 
 test "allotments and visits refuse a price, like any option that they don't know" with scenarios {
@@ -703,7 +620,7 @@ test "allotments and visits refuse a price, like any option that they don't know
 
 test "a price changes no other column, and no other warning" (price: Price) with scenarios {
   (arguments, warning) = each(
-    ("mill", forecast_from(1)),
+    ("mill", forecast_warning(1)),
     ("mill --diary diary", ""),
     ("mill --diary diary --through 2027-07-01", ""),
   )
@@ -717,43 +634,34 @@ test "a price changes no other column, and no other warning" (price: Price) with
 }
 
 // There's room for all twelve loads in three of its four days.
-fn four_days() -> Text {
-  ripening_mill(4, 4, [group_json("River", 4, [("Ann", 6), ("Bob", 6)])])
+fn a_day_to_spare() -> Mill {
+  ripening_mill(4, 4, [group("River", 4, [("Ann", 6), ("Bob", 6)])])
 }
 
 test "values are a forecast from the day after the diary's latest entry" with scenarios {
   skipped = `{"date": "2027-07-01", "setbacks": `
     + `[{"type": "missed", "grower": "Ann", "loads": 2, "cause": "choice"}]}`
   (entries, warning) = each(
-    (`[{"date": "2027-07-02"}, ` + skipped + "]", forecast_from(3)),
+    (`[{"date": "2027-07-02"}, ` + skipped + "]", forecast_warning(3)),
     ("[" + skipped + `, {"date": "2027-07-04"}]`, ""),
   )
 
-  with_tool(() => {
-    write_file("mill", four_days())
-    write_file("diary", entries)
-    expect run_command("timing mill --diary diary --price 450") == CommandResult {
-      stdout: "group  grower  delivered  left  sweetness  sugar    gain    value\n"
-        + "River  Ann             6     0      12.00  7.200   0.300   135.00\n"
-        + "River  Bob             6     0      11.00  6.600  -0.300  -135.00\n",
-      stderr: warning,
-    }
-  })
+  lines: List<Text> = [
+    "group  grower  delivered  left  sweetness  sugar    gain    value",
+    "River  Ann             6     0      12.00  7.200   0.300   135.00",
+    "River  Bob             6     0      11.00  6.600  -0.300  -135.00",
+  ]
+  expect run_tool("timing mill --diary diary --price 450", a_day_to_spare(), entries)
+    == report(lines, warning)
 }
 
 test "with no diary, or an empty one, values are a forecast from the first day" with scenarios {
-  diary_option = each("", " --diary diary")
-  with_tool(() => {
-    write_file("mill", four_days())
-    write_file("diary", "[]")
-    expect run_command("timing mill --through 2027-07-02 --price 450{diary_option}")
-      == CommandResult {
-        stdout: "group  grower  delivered  left  sweetness  sugar   gain  value\n"
-          + "River  Ann             4     2      10.50  4.200  0.000   0.00\n"
-          + "River  Bob             4     2      10.50  4.200  0.000   0.00\n",
-        stderr: forecast_from(1),
-      }
-  })
+  arguments = "timing mill --through 2027-07-02 --price 450{each("", " --diary diary")}"
+  expect run_tool(arguments, a_day_to_spare(), "[]") == forecast(1, [
+    "group  grower  delivered  left  sweetness  sugar   gain  value",
+    "River  Ann             4     2      10.50  4.200  0.000   0.00",
+    "River  Bob             4     2      10.50  4.200  0.000   0.00",
+  ])
 }
 
 type Day = Int where 1 <= it <= 5
@@ -771,19 +679,17 @@ test "whatever the diary, a price adds a warning just when its report goes past 
   through: Day?,
   crop: Day,
 ) with scenarios {
-  mill = ripening_mill(5, 1, [group_json("River", 1, [("Ann", Int(crop))])]).replace(
-    `"to": "2027-07-05"`,
-    `"to": "2027-07-02", "loads": 1}, {"from": "2027-07-04", "to": "2027-07-05"`,
-  )
+  mill = Mill {
+    ..ripening_mill(5, 1, [group("River", 1, [("Ann", Loads(crop))])]),
+    capacity: [period(1, 2, 1), period(4, 5, 1)],
+  }
 
   entries = written.map(((day, news)) => "\{\"date\": \"{july(day)}\"{news.fields}}")
   latest = written.map(((day, _)) => Int(day)).max() else 0
-  warning = if (through else 5) > latest { forecast_from(latest + 1) } else { "" }
+  warning = if (through else 5) > latest { forecast_warning(latest + 1) } else { "" }
   limit = if through is some(day) { " --through {july(day)}" } else { "" }
   command = "timing mill --diary diary{limit}{each("", " --csv")}"
-  with_tool(() => {
-    write_file("mill", mill)
-    write_file("diary", "[{entries.join(", ")}]")
+  with_tool(mill, list_json(entries), () => {
     (plain, priced) = (run_command(command), run_command("{command} --price 450"))
     expect not plain.stderr.contains("forecast")
     expect (priced.exit_code, priced.stderr) == (0, warning + plain.stderr)
@@ -795,35 +701,16 @@ test "a reader that stops early is still warned of a forecast" with scenarios {
     process = start_command("timing mill --price 450")
     process.close_output()
     expect process.wait_for_exit(1m) == 141
-    expect process.stderr() == forecast_from(1)
+    expect process.stderr() == forecast_warning(1)
   })
-}
-
-// Ann and Bob are each allotted five loads on the first day.
-fn three_days() -> Text {
-  ripening_mill(3, 10, [group_json("River", 10, [("Ann", 10), ("Bob", 10)])])
-}
-
-fn missed_json(grower: Str, loads: Int, cause: Str) -> Text {
-  """
-    \{"type": "missed", "grower": "{grower}", "loads": {loads}, "cause": "{cause}"}
-    """
-}
-
-fn entry_json(day: Int, setbacks: [Text]) -> Text {
-  "\{\"date\": \"{july(day)}\", \"setbacks\": [{setbacks.join(", ")}]}"
 }
 
 fn expect_repeat(command: Str, entries: [Text], day: Int, grower: Str) {
-  with_tool(() => {
-    write_file("mill", three_days())
-    write_file("diary", "[{entries.join(", ")}]")
-    expect run_command("{command} mill --diary diary --csv") == CommandResult {
-      exit_code: 1,
-      stderr: "cane-shares: diary: {july(day)}: \"{grower}\" has more than one missed setback for "
-        + "the same cause, so enter one total\n",
-    }
-  })
+  mill = five_loads_each(days: 3, crop: 10)
+  expect run_tool("{command} mill --diary diary --csv", mill, list_json(entries)) == refusal(
+    "diary: {july(day)}: \"{grower}\" has more than one missed setback for the same cause, "
+      + "so enter one total"
+  )
 }
 
 test "a miss that's repeated in a second entry is refused" with scenarios {
@@ -848,7 +735,9 @@ test "misses by another grower, on another day or for another cause aren't repea
     missed_json("Bob", 1, "rain"),
   ])
   second = entry_json(2, [missed_json("Ann", 1, "rain")])
-  expect_allotments(three_days(), "[{first}, {second}]", "--csv", [
+  (mill, entries) = (five_loads_each(days: 3, crop: 10), list_json([first, second]))
+  expect run_tool("allotments mill --diary diary --csv", mill, entries) == report([
+    allotments_header,
     "2027-07-01,River,Ann,5,0,0,0,0,2",
     "2027-07-01,River,Bob,5,0,0,0,0,4",
     "2027-07-02,River,Ann,6,0,0,3,0,5",
@@ -859,17 +748,16 @@ test "misses by another grower, on another day or for another cause aren't repea
 }
 
 test "a grower who is added with no crop joins on the day of their estimate" with scenarios {
-  mill = """
-    \{"tonnes_per_load": 10,
-     "capacity": [\{"from": "2027-07-01", "to": "2027-07-02", "loads": 4},
-                  \{"from": "2027-07-03", "to": "2027-07-03", "loads": 4}],
-     "sweetness": [\{"date": "2027-07-01", "percent": 10}, \{"date": "2027-07-02", "percent": 11},
-                   \{"date": "2027-07-03", "percent": 9}],
-     "groups": [{group_json("River", 4, [("Ann", 4), ("Bob", 4), ("Cy", 0)])}]}
-    """
+  mill = Mill {
+    ..ripening_mill(3, 4, [group("River", 4, [("Ann", 4), ("Bob", 4), ("Cy", 0)])]),
+    capacity: [period(1, 2, 4), period(3, 3, 4)],
+    sweetness: [reading(1, 10), reading(2, 11), reading(3, 9)],
+  }
+
   entries =
     `[{"date": "2027-07-02", "notices": [{"type": "estimate", "grower": "Cy", "loads": 4}]}]`
-  expect_allotments(mill, entries, "--csv", [
+  expect run_tool("allotments mill --diary diary --csv", mill, entries) == report([
+    allotments_header,
     "2027-07-01,River,Ann,2,0,0,0,0,2",
     "2027-07-01,River,Bob,2,0,0,0,0,2",
     "2027-07-02,River,Ann,1,0,0,0,0,1",
@@ -883,10 +771,11 @@ test "a grower who is added with no crop joins on the day of their estimate" wit
 
 test "one round spreads a group of one-load crops over the season" with scenarios {
   mill = ripening_mill(4, 3, [
-    group_json("River", 3, [("Ann", 8)]),
-    group_json("Hill", 1, [("Bo", 1), ("Cy", 1), ("Di", 1), ("Ed", 1)], rounds: 1),
+    group("River", 3, [("Ann", 8)]),
+    group("Hill", 1, [("Bo", 1), ("Cy", 1), ("Di", 1), ("Ed", 1)], rounds: 1),
   ])
-  expect_allotments(mill, "[]", "--csv", [
+  expect run_tool("allotments mill --diary diary --csv", mill, "[]") == report([
+    allotments_header,
     "2027-07-01,River,Ann,2,0,0,0,0,2",
     "2027-07-01,Hill,Bo,1,0,0,0,0,1",
     "2027-07-02,River,Ann,2,0,0,0,0,2",

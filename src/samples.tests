@@ -1,7 +1,7 @@
 // Shorthand that the other tests share.
 import time { Date }
 import ./accounts { Loads }
-import ./calendar { Period, Reading }
+import ./calendar { Percent, Period, Reading }
 import ./notices { GroupLoads, GrowerLoads, MillLoads, Notice }
 import ./rounds { Rounds }
 import ./season { Group, Grower, Mill }
@@ -14,6 +14,12 @@ pub type UpTo12 = Int where 0 <= it <= 12
 pub type UpTo40 = Int where 0 <= it <= 40
 
 pub fn july(day: Int) -> Date { Date.of(2027, 7, day) else panic("July has no such day") }
+
+pub fn period(from: Int, to: Int, loads: Loads = 10) -> Period {
+  Period { from: july(from), to: july(to), loads }
+}
+
+pub fn reading(day: Int, percent: Percent) -> Reading { Reading { date: july(day), percent } }
 
 pub fn group(
   name: Str,
@@ -33,12 +39,8 @@ pub fn group(
 pub fn mill(days: Int, loads: Loads, groups: [Group]) -> Mill {
   Mill {
     tonnes_per_load: 20,
-    capacity: [Period { from: july(1), to: july(days), loads }],
-    sweetness: [
-      Reading { date: july(1), percent: 10 },
-      Reading { date: july(6), percent: 15 },
-      Reading { date: july(31), percent: 2.5 },
-    ],
+    capacity: [period(1, days, loads)],
+    sweetness: [reading(1, 10), reading(6, 15), reading(31, 2.5)],
     groups: copy groups,
   }
 }
