@@ -1,14 +1,17 @@
-// These tests run the real main on a simulated machine.
+// Tests the command's reports, options and exit codes. Diaries, rounds and values each have a
+// command_ file of their own, and command.tests has the helpers.
 import server/scenarios { CommandResult, run_command, start_command, write_file }
 import ./accounts { Loads }
 import ./command {
-  allotments_header, entry_json, first_day_stopped, five_loads_each, list_json, mill_json,
-  missed_json, refusal, report, ripening_mill, run_tool, usual_diary, usual_mill, with_tool,
+  first_day_stopped, five_loads_each, mill_json, refusal, report, ripening_mill, run_tool,
+  usual_diary, usual_mill, with_tool,
 }
-import ./samples { group, july, period, reading }
+import ./samples { group, reading }
 
 const one_left = "cane-shares: the season ends with 1 load undelivered\n"
 const two_left = "cane-shares: the season ends with 2 loads undelivered\n"
+
+// The reports.
 
 test "allotments lists each day, or just one" with scenarios {
   header = "date        group  grower  allotted  cut  stoppage  field  choice  delivered\n"
@@ -46,6 +49,38 @@ test "timing covers the season, or stops at a day" with scenarios {
   })
 }
 
+test "the command warns of any cane that's left, even one load" with scenarios {
+  (left, warning) = each((0, ""), (1, one_left), (2, two_left))
+  mill = ripening_mill(2, 10, [group("River", 10, [("Ann", 10), ("Bob", Loads(10 + left))])])
+  expect run_tool("allotments mill", mill).stderr == warning
+  expect run_tool("timing mill", mill).stderr == warning
+}
+
+test "a season that ends one load short still gives its report" with scenarios {
+  mill = Mill {
+    ..ripening_mill(2, 10, [group("River", 10, [("Ann", 11), ("Bob", 10)])]),
+    tonnes_per_load: 24,
+    sweetness: [reading(1, 12), reading(2, 12)],
+  }
+
+  lines: List<Text> = [
+    "group,grower,delivered,left,sweetness,sugar,gain",
+    "River,Ann,10,1,12.00,28.800,0.000",
+    "River,Bob,10,0,12.00,28.800,0.000",
+  ]
+  expect run_tool("timing mill --csv", mill) == report(lines, one_left)
+}
+
+test "a reader that goes away ends the tool with 141" with scenarios {
+  with_tool(() => {
+    process = start_command("timing mill")
+    process.close_output()
+    expect process.wait_for_exit(1m) == 141
+  })
+}
+
+// The options.
+
 test "a wrong date or a missing file exits with 2" with scenarios {
   with_tool(() => {
     expect run_command("timing x")
@@ -57,159 +92,11 @@ test "a wrong date or a missing file exits with 2" with scenarios {
   })
 }
 
-test "a reader that goes away ends the tool with 141" with scenarios {
+test "of any other option that's repeated, the last counts" with scenarios {
   with_tool(() => {
-    process = start_command("timing mill")
-    process.close_output()
-    expect process.wait_for_exit(1m) == 141
+    expect run_command("allotments mill --csv --csv --date 2027-07-02 --date 2027-07-01")
+      == run_command("allotments mill --csv --date 2027-07-01")
   })
-}
-
-// Each is one mistake in the mill's file, made by replacing its first `good` with `bad`.
-table Mistake     | good: Str               | bad: Str                   | message: Str {
-  part_of_a_load  | `"loads": 4`            | `"loads": 4.5`             | `"capacity[0].loads": must be a whole number`
-  negative_crop   | `"estimate": 4`         | `"estimate": -4`           | `"groups[0].growers[0].estimate": must be 0 to 1000000000`
-  huge_crop       | `"estimate": 4`         | `"estimate": 1000000001`   | `"groups[0].growers[0].estimate": must be 0 to 1000000000`
-  empty_trucks    | `"tonnes_per_load": 20` | `"tonnes_per_load": 0`     | `"tonnes_per_load": must be more than 0 and at most 1000`
-  too_sweet       | `"percent": 14`         | `"percent": 140`           | `"sweetness[1].percent": must be 0 to 100`
-  misspelled      | `"growers"`             | `"grower"`                 | `"groups[0]": line 1: grower isn't allowed here. Did you mean growers?`
-  backward_period | `"to": "2027-07-02"`    | `"to": "2027-06-02"`       | `"capacity[0]": ends before it starts`
-  short_curve     | `"to": "2027-07-02"`    | `"to": "2027-07-03"`       | `the sweetness curve doesn't reach 2027-07-03`
-  same_name       | `"Bob"`                 | `"ann"`                    | `two growers are named "ann"`
-  no_rounds       | `"growers"`             | `"rounds": 0, "growers"`   | `"groups[0].rounds": must be 1 to 100`
-  negative_rounds | `"growers"`             | `"rounds": -1, "growers"`  | `"groups[0].rounds": must be 1 to 100`
-  too_many_rounds | `"growers"`             | `"rounds": 101, "growers"` | `"groups[0].rounds": must be 1 to 100`
-  part_of_a_round | `"growers"`             | `"rounds": 1.5, "growers"` | `"groups[0].rounds": must be a whole number`
-}
-
-test "a mistake in the mill exits with 1, and says where" with scenarios {
-  mistake = each(Mistake.all)
-  contents = mill_json(usual_mill())
-  (before, some(after)) = contents.cut_text(mistake.good) else panic("the mill has that text")
-  with_tool(() => {
-    write_file("mill", "{before}{mistake.bad}{after}")
-    expect run_command("timing mill") == refusal("mill: {mistake.message}")
-  })
-}
-
-test "a mistake in the diary exits with 1, and prints no report" with scenarios {
-  entries = list_json([entry_json(1, [missed_json("Bob", 3, "mill_stoppage")])])
-  expect run_tool("allotments mill --diary diary", diary: entries)
-    == refusal(`diary: 2027-07-01: "Bob" can't miss more than the 2 loads allotted`)
-}
-
-test "a notice that can't be right is named by its date and its grower" with scenarios {
-  (notice, message) = each(
-    (
-      `"cut", "grower": "Ann", "loads": 3`,
-      `"Ann" can't have cut more than the 2 left of the estimate`,
-    ),
-    (
-      `"estimate", "grower": "Ann", "loads": 1`,
-      `the estimate for "Ann" can't be under the 2 delivered or cut`,
-    ),
-    (`"cut", "grower": "Cho", "loads": 1`, `no grower is named "Cho"`),
-  )
-
-  entries = `[{"date": "2027-07-02", "notices": [{"type": ` + notice + "}]}]"
-  expect run_tool("timing mill --diary diary", diary: entries)
-    == refusal("diary: 2027-07-02: {message}")
-}
-
-test "damaged input is read or refused, and never crashes the tool" (
-  is_diary: Bool,
-  position: u16,
-  new_byte: u8?,
-) with scenarios {
-  contents: Text = if is_diary { usual_diary } else { mill_json(usual_mill()) }
-  var input = copy contents.bytes
-  at = Int(position) % input.size
-  if new_byte is some(byte) { input[at] = byte } else { input.truncate(at) }
-  with_tool(() => {
-    write_file(if is_diary { "diary" } else { "mill" }, input)
-    result = run_command("timing mill --diary diary")
-    expect if result.stdout.is_empty() { result.exit_code == 1 } else { result.exit_code == 0 }
-  })
-}
-
-test "a stoppage is still owed after an estimate is cut and put back" with scenarios {
-  entries = """
-    [\{"date": "2027-07-01", "setbacks": [
-       \{"type": "missed", "grower": "Ann", "loads": 5, "cause": "mill_stoppage"}]},
-     \{"date": "2027-07-02", "notices": [
-       \{"type": "estimate", "grower": "Ann", "loads": 2}, \{"type": "mill_capacity", "loads": 0}]},
-     \{"date": "2027-07-03", "notices": [\{"type": "estimate", "grower": "Ann", "loads": 20}]}]
-    """
-  arguments = "allotments mill --diary diary --csv --date 2027-07-03"
-  expect run_tool(arguments, five_loads_each(), entries) == report([
-    allotments_header,
-    "2027-07-03,River,Ann,8,0,5,0,0,8",
-    "2027-07-03,River,Bob,2,0,0,0,0,2",
-  ])
-}
-
-test "skipped loads still go last after an estimate is cut and put back" with scenarios {
-  entries = """
-    [\{"date": "2027-07-01", "setbacks": [
-       \{"type": "missed", "grower": "Ann", "loads": 5, "cause": "choice"}]},
-     \{"date": "2027-07-02", "notices": [\{"type": "estimate", "grower": "Ann", "loads": 0}]},
-     \{"date": "2027-07-03", "notices": [\{"type": "estimate", "grower": "Ann", "loads": 20}]}]
-    """
-  expect run_tool("allotments mill --diary diary --csv", five_loads_each(), entries) == report([
-    allotments_header,
-    "2027-07-01,River,Ann,5,0,0,0,0,0",
-    "2027-07-01,River,Bob,5,0,0,0,0,5",
-    "2027-07-02,River,Bob,10,0,0,0,0,10",
-    "2027-07-03,River,Ann,10,0,0,0,0,10",
-    "2027-07-04,River,Ann,5,0,0,0,0,5",
-    "2027-07-04,River,Bob,5,0,0,0,0,5",
-    "2027-07-05,River,Ann,5,0,0,0,5,5",
-  ])
-}
-
-test "dropped loads come back once each, the most urgent first" with scenarios {
-  entries = """
-    [\{"date": "2027-07-01", "setbacks": [
-       \{"type": "missed", "grower": "Ann", "loads": 2, "cause": "mill_stoppage"},
-       \{"type": "missed", "grower": "Ann", "loads": 2, "cause": "rain"},
-       \{"type": "missed", "grower": "Ann", "loads": 1, "cause": "choice"}]},
-     \{"date": "2027-07-02", "notices": [\{"type": "estimate", "grower": "Ann", "loads": 0}]},
-     \{"date": "2027-07-03", "notices": [\{"type": "estimate", "grower": "Ann", "loads": 3}]},
-     \{"date": "2027-07-04", "notices": [\{"type": "estimate", "grower": "Ann", "loads": 7}]},
-     \{"date": "2027-07-05", "notices": [\{"type": "estimate", "grower": "Ann", "loads": 9}]}]
-    """
-  expect run_tool("allotments mill --diary diary --csv", five_loads_each(days: 6), entries)
-    == report([
-      allotments_header,
-      "2027-07-01,River,Ann,5,0,0,0,0,0",
-      "2027-07-01,River,Bob,5,0,0,0,0,5",
-      "2027-07-02,River,Bob,10,0,0,0,0,10",
-      "2027-07-03,River,Ann,3,0,2,1,0,3",
-      "2027-07-03,River,Bob,5,0,0,0,0,5",
-      "2027-07-04,River,Ann,4,0,0,1,1,4",
-      "2027-07-05,River,Ann,2,0,0,0,0,2",
-    ])
-}
-
-test "a morning's last estimate brings back only as many loads as it adds" with scenarios {
-  entries = """
-    [\{"date": "2027-07-01", "setbacks": [
-       \{"type": "missed", "grower": "Ann", "loads": 5, "cause": "mill_stoppage"}]},
-     \{"date": "2027-07-02", "notices": [\{"type": "estimate", "grower": "Ann", "loads": 2}],
-      "setbacks": [\{"type": "missed", "grower": "Ann", "loads": 2, "cause": "choice"}]},
-     \{"date": "2027-07-03", "notices": [
-       \{"type": "estimate", "grower": "Ann", "loads": 20},
-       \{"type": "estimate", "grower": "Ann", "loads": 3}]}]
-    """
-  expect run_tool("allotments mill --diary diary --csv", five_loads_each(), entries) == report([
-    allotments_header,
-    "2027-07-01,River,Ann,5,0,0,0,0,0",
-    "2027-07-01,River,Bob,5,0,0,0,0,5",
-    "2027-07-02,River,Ann,2,0,2,0,0,0",
-    "2027-07-02,River,Bob,8,0,0,0,0,8",
-    "2027-07-03,River,Ann,3,0,1,0,2,3",
-    "2027-07-03,River,Bob,7,0,0,0,0,7",
-  ])
 }
 
 test "a second diary is refused, and doesn't replace the first" with scenarios {
@@ -220,6 +107,12 @@ test "a second diary is refused, and doesn't replace the first" with scenarios {
     expect (result.exit_code, result.stdout) == (2, "")
     expect result.stderr.contains("--diary")
   })
+}
+
+test "the help doesn't offer a second diary" with scenarios {
+  result = run_tool(each("--help", "timing -h", "help allotments"))
+  expect result.exit_code == 0
+  expect result.stdout.contains("what has happened so far, as JSON\n")
 }
 
 // One use of --diary. Its place is before the command, before the mill's file, or after that.
@@ -264,115 +157,47 @@ test "however diaries are named, one is followed and more are refused" (
   })
 }
 
-test "of any other option that's repeated, the last counts" with scenarios {
+// Mistakes in the files.
+
+// Each is one mistake in the mill's file, made by replacing its first `good` with `bad`.
+table Mistake     | good: Str               | bad: Str                   | message: Str {
+  part_of_a_load  | `"loads": 4`            | `"loads": 4.5`             | `"capacity[0].loads": must be a whole number`
+  negative_crop   | `"estimate": 4`         | `"estimate": -4`           | `"groups[0].growers[0].estimate": must be 0 to 1000000000`
+  huge_crop       | `"estimate": 4`         | `"estimate": 1000000001`   | `"groups[0].growers[0].estimate": must be 0 to 1000000000`
+  empty_trucks    | `"tonnes_per_load": 20` | `"tonnes_per_load": 0`     | `"tonnes_per_load": must be more than 0 and at most 1000`
+  too_sweet       | `"percent": 14`         | `"percent": 140`           | `"sweetness[1].percent": must be 0 to 100`
+  misspelled      | `"growers"`             | `"grower"`                 | `"groups[0]": line 1: grower isn't allowed here. Did you mean growers?`
+  backward_period | `"to": "2027-07-02"`    | `"to": "2027-06-02"`       | `"capacity[0]": ends before it starts`
+  short_curve     | `"to": "2027-07-02"`    | `"to": "2027-07-03"`       | `the sweetness curve doesn't reach 2027-07-03`
+  same_name       | `"Bob"`                 | `"ann"`                    | `two growers are named "ann"`
+  no_rounds       | `"growers"`             | `"rounds": 0, "growers"`   | `"groups[0].rounds": must be 1 to 100`
+  negative_rounds | `"growers"`             | `"rounds": -1, "growers"`  | `"groups[0].rounds": must be 1 to 100`
+  too_many_rounds | `"growers"`             | `"rounds": 101, "growers"` | `"groups[0].rounds": must be 1 to 100`
+  part_of_a_round | `"growers"`             | `"rounds": 1.5, "growers"` | `"groups[0].rounds": must be a whole number`
+}
+
+test "a mistake in the mill exits with 1, and says where" with scenarios {
+  mistake = each(Mistake.all)
+  contents = mill_json(usual_mill())
+  (before, some(after)) = contents.cut_text(mistake.good) else panic("the mill has that text")
   with_tool(() => {
-    expect run_command("allotments mill --csv --csv --date 2027-07-02 --date 2027-07-01")
-      == run_command("allotments mill --csv --date 2027-07-01")
+    write_file("mill", "{before}{mistake.bad}{after}")
+    expect run_command("timing mill") == refusal("mill: {mistake.message}")
   })
 }
 
-test "the help doesn't offer a second diary" with scenarios {
-  result = run_tool(each("--help", "timing -h", "help allotments"))
-  expect result.exit_code == 0
-  expect result.stdout.contains("what has happened so far, as JSON\n")
-}
-
-test "cut cane in one entry still goes first when the next changes the capacity" with scenarios {
-  entries = """
-    [\{"date": "2027-07-01", "notices": [
-       \{"type": "cut", "grower": "Bob", "loads": 4}, \{"type": "mill_capacity", "loads": 2}]},
-     \{"date": "2027-07-01", "notices": [\{"type": "mill_capacity", "loads": 6}]}]
-    """
-  arguments = "allotments mill --diary diary --csv --date 2027-07-01"
-  expect run_tool(arguments, five_loads_each(), entries) == report([
-    allotments_header,
-    "2027-07-01,River,Ann,2,0,0,0,0,2",
-    "2027-07-01,River,Bob,4,4,0,0,0,4",
-  ])
-}
-
-test "the command warns of any cane that's left, even one load" with scenarios {
-  (left, warning) = each((0, ""), (1, one_left), (2, two_left))
-  mill = ripening_mill(2, 10, [group("River", 10, [("Ann", 10), ("Bob", Loads(10 + left))])])
-  expect run_tool("allotments mill", mill).stderr == warning
-  expect run_tool("timing mill", mill).stderr == warning
-}
-
-test "a season that ends one load short still gives its report" with scenarios {
-  mill = Mill {
-    ..ripening_mill(2, 10, [group("River", 10, [("Ann", 11), ("Bob", 10)])]),
-    tonnes_per_load: 24,
-    sweetness: [reading(1, 12), reading(2, 12)],
-  }
-
-  lines: List<Text> = [
-    "group,grower,delivered,left,sweetness,sugar,gain",
-    "River,Ann,10,1,12.00,28.800,0.000",
-    "River,Bob,10,0,12.00,28.800,0.000",
-  ]
-  expect run_tool("timing mill --csv", mill) == report(lines, one_left)
-}
-
-fn expect_repeat(command: Str, entries: [Text], day: Int, grower: Str) {
-  mill = five_loads_each(days: 3, crop: 10)
-  expect run_tool("{command} mill --diary diary --csv", mill, list_json(entries)) == refusal(
-    "diary: {july(day)}: \"{grower}\" has more than one missed setback for the same cause, "
-      + "so enter one total"
-  )
-}
-
-test "a miss that's repeated in a second entry is refused" with scenarios {
-  // Twice three is also more than Ann's allotment, but the repeat is what has to be mended.
-  entry = entry_json(1, [missed_json("Ann", each(2, 0, 3), "choice")])
-  expect_repeat(each("allotments", "timing", "visits"), [entry, entry], 1, "Ann")
-}
-
-test "a miss that's repeated with other loads and another spelling is refused" with scenarios {
-  setbacks: List<Text> = [
-    missed_json("Ann", 1, "rain"),
-    missed_json("Bob", 1, "rain"),
-    missed_json("ann ", 2, "rain"),
-  ]
-  expect_repeat("timing", [entry_json(2, setbacks)], 2, "ann ")
-}
-
-test "misses by another grower, on another day or for another cause aren't repeats" with scenarios {
-  first = entry_json(1, [
-    missed_json("Ann", 1, "rain"),
-    missed_json("Ann", 2, "breakdown"),
-    missed_json("Bob", 1, "rain"),
-  ])
-  second = entry_json(2, [missed_json("Ann", 1, "rain")])
-  (mill, entries) = (five_loads_each(days: 3, crop: 10), list_json([first, second]))
-  expect run_tool("allotments mill --diary diary --csv", mill, entries) == report([
-    allotments_header,
-    "2027-07-01,River,Ann,5,0,0,0,0,2",
-    "2027-07-01,River,Bob,5,0,0,0,0,4",
-    "2027-07-02,River,Ann,6,0,0,3,0,5",
-    "2027-07-02,River,Bob,4,0,0,1,0,4",
-    "2027-07-03,River,Ann,3,0,0,1,0,3",
-    "2027-07-03,River,Bob,2,0,0,0,0,2",
-  ])
-}
-
-test "a grower who is added with no crop joins on the day of their estimate" with scenarios {
-  mill = Mill {
-    ..ripening_mill(3, 4, [group("River", 4, [("Ann", 4), ("Bob", 4), ("Cy", 0)])]),
-    capacity: [period(1, 2, 4), period(3, 3, 4)],
-    sweetness: [reading(1, 10), reading(2, 11), reading(3, 9)],
-  }
-
-  entries =
-    `[{"date": "2027-07-02", "notices": [{"type": "estimate", "grower": "Cy", "loads": 4}]}]`
-  expect run_tool("allotments mill --diary diary --csv", mill, entries) == report([
-    allotments_header,
-    "2027-07-01,River,Ann,2,0,0,0,0,2",
-    "2027-07-01,River,Bob,2,0,0,0,0,2",
-    "2027-07-02,River,Ann,1,0,0,0,0,1",
-    "2027-07-02,River,Bob,1,0,0,0,0,1",
-    "2027-07-02,River,Cy,2,0,0,0,0,2",
-    "2027-07-03,River,Ann,1,0,0,0,0,1",
-    "2027-07-03,River,Bob,1,0,0,0,0,1",
-    "2027-07-03,River,Cy,2,0,0,0,0,2",
-  ])
+test "damaged input is read or refused, and never crashes the tool" (
+  is_diary: Bool,
+  position: u16,
+  new_byte: u8?,
+) with scenarios {
+  contents: Text = if is_diary { usual_diary } else { mill_json(usual_mill()) }
+  var input = copy contents.bytes
+  at = Int(position) % input.size
+  if new_byte is some(byte) { input[at] = byte } else { input.truncate(at) }
+  with_tool(() => {
+    write_file(if is_diary { "diary" } else { "mill" }, input)
+    result = run_command("timing mill --diary diary")
+    expect if result.stdout.is_empty() { result.exit_code == 1 } else { result.exit_code == 0 }
+  })
 }
