@@ -1,8 +1,8 @@
 // Tests what the command makes of the notices and setbacks in a diary.
 import server/scenarios
 import ./command {
-  allotments_header, entry_json, five_loads_each, list_json, missed_json, refusal, report,
-  ripening_mill, run_tool,
+  allotments_header, entry_json, first_day_stopped, five_loads_each, list_json, missed_json,
+  refusal, report, ripening_mill, run_tool,
 }
 import ./samples { group, july, period, reading }
 import ./season { Mill }
@@ -28,6 +28,25 @@ test "cut cane in one entry still goes first when the next changes the capacity"
     allotments_header,
     "2027-07-01,River,Ann,2,0,0,0,0,2",
     "2027-07-01,River,Bob,4,4,0,0,0,4",
+  ])
+}
+
+test "a capacity that's announced lasts one day, and leaves nobody owed" with scenarios {
+  mill = ripening_mill(5, 6, [group("River", 6, [("Ann", 12)]), group("Ridge", 5, [("Bob", 12)])])
+  entries = """
+    [\{"date": "2027-07-01", "notices": [\{"type": "group_capacity", "group": "River", "loads": 0}]},
+     \{"date": "2027-07-02", "setbacks": [\{"type": "rain", "group": "River"}]},
+     \{"date": "2027-07-05", "notices": [\{"type": "mill_capacity", "loads": 9}]}]
+    """
+  expect run_tool("allotments mill --diary diary --csv", mill, entries) == report([
+    allotments_header,
+    "2027-07-01,Ridge,Bob,5,0,0,0,0,5",
+    "2027-07-02,River,Ann,6,0,0,0,0,0",
+    "2027-07-03,River,Ann,6,0,0,6,0,6",
+    "2027-07-04,River,Ann,3,0,0,0,0,3",
+    "2027-07-04,Ridge,Bob,3,0,0,0,0,3",
+    "2027-07-05,River,Ann,3,0,0,0,0,3",
+    "2027-07-05,Ridge,Bob,4,0,0,0,0,4",
   ])
 }
 
@@ -153,6 +172,68 @@ test "a notice that can't be right is named by its date and its grower" with sce
 
 // Setbacks.
 
+test "a stoppage is restored after the days when the mill is shut" with scenarios {
+  mill = Mill {
+    ..ripening_mill(5, 6, [group("River", 9, [("Ann", 4), ("Bob", 8)])]),
+    capacity: [period(4, 5, 6), period(1, 1, 3)],
+  }
+
+  expect run_tool("allotments mill --diary diary", mill, first_day_stopped) == report([
+    "date        group  grower  allotted  cut  stoppage  field  choice  delivered",
+    "2027-07-01  River  Ann            1    0         0      0       0          0",
+    "2027-07-01  River  Bob            2    0         0      0       0          0",
+    "2027-07-04  River  Ann            2    0         1      0       0          2",
+    "2027-07-04  River  Bob            4    0         2      0       0          4",
+    "2027-07-05  River  Ann            2    0         0      0       0          2",
+    "2027-07-05  River  Bob            4    0         0      0       0          4",
+  ])
+}
+
+test "a load is lost to its grower first, then to its group, and then to the mill" with scenarios {
+  mill = ripening_mill(3, 8, [group("River", 8, [("Ann", 8)]), group("Ridge", 8, [("Bob", 8)])])
+  entries = """
+    [\{"date": "2027-07-01", "setbacks": [
+       \{"type": "mill_stoppage"},
+       \{"type": "breakdown", "group": "Ridge", "capacity": 1},
+       \{"type": "missed", "grower": "Ann", "loads": 1, "cause": "choice"}]}]
+    """
+  expect run_tool("allotments mill --diary diary --csv", mill, entries) == report([
+    allotments_header,
+    "2027-07-01,River,Ann,4,0,0,0,0,0",
+    "2027-07-01,Ridge,Bob,4,0,0,0,0,0",
+    "2027-07-02,River,Ann,4,0,3,0,0,4",
+    "2027-07-02,Ridge,Bob,4,0,1,3,0,4",
+    "2027-07-03,River,Ann,4,0,0,0,1,4",
+    "2027-07-03,Ridge,Bob,4,0,0,0,0,4",
+  ])
+}
+
+test "cut cane that's skipped twice stays in front, and each skip counts" with scenarios {
+  mill = ripening_mill(6, 4, [group("River", 4, [("Ann", 8), ("Bob", 8)])])
+  entries = """
+    [\{"date": "2027-07-01", "notices": [\{"type": "cut", "grower": "Ann", "loads": 2}],
+      "setbacks": [
+        \{"type": "missed", "grower": "Ann", "loads": 2, "cause": "choice"},
+        \{"type": "mill_stoppage"}]},
+     \{"date": "2027-07-02", "notices": [\{"type": "mill_capacity", "loads": 3}],
+      "setbacks": [\{"type": "missed", "grower": "Ann", "loads": 2, "cause": "choice"}]}]
+    """
+  expect run_tool("allotments mill --diary diary --csv", mill, entries) == report([
+    allotments_header,
+    "2027-07-01,River,Ann,2,2,0,0,0,0",
+    "2027-07-01,River,Bob,2,0,0,0,0,0",
+    "2027-07-02,River,Ann,2,2,0,0,0,0",
+    "2027-07-02,River,Bob,1,0,1,0,0,1",
+    "2027-07-03,River,Ann,2,2,0,0,0,2",
+    "2027-07-03,River,Bob,2,0,1,0,0,2",
+    "2027-07-04,River,Ann,1,0,0,0,0,1",
+    "2027-07-04,River,Bob,3,0,0,0,0,3",
+    "2027-07-05,River,Ann,2,0,0,0,1,2",
+    "2027-07-05,River,Bob,2,0,0,0,0,2",
+    "2027-07-06,River,Ann,3,0,0,0,3,3",
+  ])
+}
+
 test "a mistake in the diary exits with 1, and prints no report" with scenarios {
   entries = list_json([entry_json(1, [missed_json("Bob", 3, "mill_stoppage")])])
   expect run_tool("allotments mill --diary diary", diary: entries)
@@ -172,6 +253,19 @@ test "a miss that's repeated with other loads and another spelling is refused" w
     missed_json("ann ", 2, "rain"),
   ]
   expect_repeat("timing", [entry_json(2, setbacks)], 2, "ann ")
+}
+
+test "a repeated miss is refused only by a report that reaches its day" with scenarios {
+  skipped = missed_json("Ann", 3, "choice")
+  entries: List<Text> = [entry_json(2, [skipped, skipped])]
+  expect_repeat("timing", entries, 2, "Ann")
+
+  arguments = "timing mill --diary diary --through 2027-07-01 --csv"
+  expect run_tool(arguments, five_loads_each(days: 3, crop: 10), list_json(entries)) == report([
+    "group,grower,delivered,left,sweetness,sugar,gain",
+    "River,Ann,5,5,10.00,5.000,0.000",
+    "River,Bob,5,5,10.00,5.000,0.000",
+  ])
 }
 
 test "misses by another grower, on another day or for another cause aren't repeats" with scenarios {

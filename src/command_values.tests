@@ -113,6 +113,16 @@ test "the mill pays out just what it takes, even if the nearest cents wouldn't" 
   ])
 }
 
+test "the values still add up to zero when they aren't a forecast" with scenarios {
+  arguments = "timing mill --diary diary --price 450.02"
+  expect run_tool(arguments, one_loses_to_two(), `[{"date": "2027-07-03"}]`) == report([
+    "group  grower  delivered  left  sweetness  sugar    gain    value",
+    "River  Ann             2     0      10.00  4.500  -0.450  -202.51",
+    "River  Bob             3     0      11.33  7.650   0.225   101.26",
+    "River  Cy              1     0      12.00  2.700   0.225   101.25",
+  ])
+}
+
 test "a loss that's worth nothing has no minus sign" with scenarios {
   expect run_tool("timing mill --price 0.01 --csv", one_day_each()) == forecast(1, [
     priced_header,

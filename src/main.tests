@@ -6,7 +6,7 @@ import ./command {
   first_day_stopped, five_loads_each, mill_json, refusal, report, ripening_mill, run_tool,
   usual_diary, usual_mill, with_tool,
 }
-import ./samples { group, reading }
+import ./samples { group, period, reading }
 
 const one_left = "cane-shares: the season ends with 1 load undelivered\n"
 const two_left = "cane-shares: the season ends with 2 loads undelivered\n"
@@ -184,6 +184,16 @@ test "a mistake in the mill exits with 1, and says where" with scenarios {
     write_file("mill", "{before}{mistake.bad}{after}")
     expect run_command("timing mill") == refusal("mill: {mistake.message}")
   })
+}
+
+test "periods that overlap exit with 1, and the day is named" with scenarios {
+  mill = Mill {
+    ..ripening_mill(3, 4, [group("River", 4, [("Ann", 4)])]),
+    capacity: [period(1, 3, 4), period(3, 3, 4)],
+  }
+
+  expect run_tool("allotments mill --csv", mill)
+    == refusal("mill: two periods of capacity cover 2027-07-03")
 }
 
 test "damaged input is read or refused, and never crashes the tool" (
