@@ -148,6 +148,18 @@ test "a setback that can't be right is refused, and the day stays open" {
   expect season.today()?.date == july(1)
 }
 
+test "of several bad setbacks, a repeated miss is named, or else the first" {
+  (too_many, nobody) = (miss("Ann", 3, :rain), miss("Dee", 1, :rain))
+  nowhere = Setback.rain(Rain { group: "East" })
+  once = miss("Bob", 1, :choice)
+
+  var season = Season.new(small_mill())
+  expect season.close_day([too_many, nobody, nowhere]) fails MoreThanAllotted { .. }
+  expect season.close_day([nobody, nobody, nowhere, too_many]) fails NameError.unknown(:grower, _)
+  expect season.close_day([nowhere, too_many, nobody]) fails NameError.unknown(:group, _)
+  expect season.close_day([too_many, nobody, nowhere, once, once]) fails RepeatedMiss { .. }
+}
+
 test "cut cane goes first, within its group's capacity, and the others then draw level" {
   var season = Season.new(small_mill())
   season.note(cut("Ann", 10))
