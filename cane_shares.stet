@@ -15,6 +15,7 @@ import ./src/season
 import ./src/setbacks
 import ./src/sharing
 import ./src/timing
+import ./src/figures
 
 pub type Season = season.Season
 
@@ -28,11 +29,11 @@ pub type Money = money.Money
 pub type Price = money.Price
 
 // What the mill supplies before the season.
-pub type Mill = season.Mill
+pub type Mill = figures.Mill
 pub type Period = calendar.Period
 pub type Reading = calendar.Reading
-pub type Group = season.Group
-pub type Grower = season.Grower
+pub type Group = figures.Group
+pub type Grower = figures.Grower
 pub type Rounds = rounds.Rounds
 
 // What happens during it.
@@ -69,7 +70,7 @@ pub type Round = rounds.Round
 
 // Why a call was refused.
 pub type CalendarError = calendar.CalendarError
-pub type TooMuchCane = season.TooMuchCane
+pub type TooMuchCane = figures.TooMuchCane
 pub type NameError = names.NameError
 pub type NameKind = names.Kind
 pub type NoticeError = notices.NoticeError

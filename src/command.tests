@@ -3,9 +3,9 @@
 import server/scenarios { CommandResult, run_command }
 import ./accounts { Loads }
 import ./calendar { Percent }
+import ./figures { Group, Mill }
 import ./main
 import ./samples { group, july, period, reading }
-import ./season { Group, Mill }
 
 // Every mill starts as one of these. Its loads are 10 tonnes, and its cane is 10% sugar on the
 // first of July and gains a point a day.

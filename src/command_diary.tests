@@ -4,8 +4,8 @@ import ./command {
   allotments_header, entry_json, first_day_stopped, five_loads_each, list_json, missed_json,
   refusal, report, ripening_mill, run_tool,
 }
+import ./figures { Mill }
 import ./samples { group, july, period, reading }
-import ./season { Mill }
 
 fn expect_repeat(command: Str, entries: [Text], day: Int, grower: Str) {
   mill = five_loads_each(days: 3, crop: 10)

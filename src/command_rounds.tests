@@ -5,8 +5,8 @@ import ./command {
   allotments_header, first_day_stopped, refusal, report, ripening_mill, run_tool, usual_mill,
   with_tool,
 }
+import ./figures { Mill }
 import ./samples { group }
-import ./season { Mill }
 
 test "a harvester cuts each farm's part in turn, and comes back in reverse" with scenarios {
   mill = ripening_mill(4, 5, [group("A", 9, [("Ann", 8), ("Bob", 4), ("Cy", 5)], rounds: 2)])

@@ -2,9 +2,9 @@
 import server/scenarios { CommandResult, run_command, start_command }
 import ./accounts { Loads }
 import ./command { list_json, report, ripening_mill, run_tool, with_tool }
+import ./figures { Mill }
 import ./money { Price }
 import ./samples { group, july, period }
-import ./season { Mill }
 
 // Ann has the first day, and loses 0.2 tonnes to Bob.
 fn one_day_each() -> Mill {

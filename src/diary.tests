@@ -1,7 +1,7 @@
 import ./calendar { Percent, Period }
+import ./figures { Grower }
 import ./rounds { Rounds }
 import ./samples { Subject, UpTo12, UpTo2, estimate, july, miss, notice_on, small_mill }
-import ./season { Grower }
 import ./setbacks { Breakdown, Cause, Rain, Stoppage }
 
 fn deliveries(diary: Str, through: Date? = none) -> List<List<Int>> {

@@ -2,11 +2,12 @@
 // is allotted what, whose loads are lost, why each load is owed, and where the harvesters went.
 import random
 import ./accounts { Loads }
+import ./figures { Mill }
 import ./model { Farm, Harvester, Plan, Why, count_by_reason }
 import ./notices { GroupLoads, GrowerLoads, MillLoads, NoticeError }
 import ./rounds { Rounds }
 import ./samples { UpTo12, UpTo40, group, july, mill }
-import ./season { Mill, Season, Visit }
+import ./season { Season, Visit }
 import ./setbacks { Breakdown, Cause, Rain, RepeatedMiss, Setback, Shortfall, Stoppage }
 
 const groups: List<Text> = ["North", "South", "West"]

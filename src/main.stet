@@ -6,9 +6,10 @@ import json { Json }
 import system
 import time { Date }
 import ./diary { Entry }
+import ./figures { Mill }
 import ./money { Money, Price }
 import ./reports { Table }
-import ./season { Mill, Season }
+import ./season { Season }
 
 // Once there are values, nothing is printed without a warning unless the diary reaches every day
 // that was counted.

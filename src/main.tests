@@ -6,6 +6,7 @@ import ./command {
   first_day_stopped, five_loads_each, mill_json, refusal, report, ripening_mill, run_tool,
   usual_diary, usual_mill, with_tool,
 }
+import ./figures { Mill }
 import ./samples { group, period, reading }
 
 const one_left = "cane-shares: the season ends with 1 load undelivered\n"

@@ -2,9 +2,10 @@
 import json
 import ./accounts { Loads }
 import ./diary { Entry, replay }
+import ./figures { Mill }
 import ./rounds { Rounds }
 import ./samples { group, july }
-import ./season { Mill, Season }
+import ./season { Season }
 
 const example_json: [u8] = embed "../example/mill.json"
 

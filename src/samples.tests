@@ -2,9 +2,9 @@
 import time { Date }
 import ./accounts { Loads }
 import ./calendar { Percent, Period, Reading }
+import ./figures { Group, Grower, Mill }
 import ./notices { GroupLoads, GrowerLoads, MillLoads, Notice }
 import ./rounds { Rounds }
-import ./season { Group, Grower, Mill }
 import ./setbacks { Cause, Setback, Shortfall }
 
 // Generated figures are kept small, so that they often tie or meet a limit.

@@ -1,12 +1,12 @@
 // A crushing season, run a day at a time. This is where a user of the library starts.
-import json { Json }
 import time { Date }
 import ./accounts { Account, Loads, Missed, most_loads }
-import ./calendar { CalendarError, CrushingDay, Percent, Period, Reading, Sweetness }
+import ./calendar { CalendarError, CrushingDay, Percent, Sweetness }
+import ./figures { Group, Grower, Mill, TooMuchCane }
 import ./money { Money, Price }
 import ./names { NameError, Names }
 import ./notices { GrowerLoads, Notice, NoticeError }
-import ./rounds { Harvester, Round, Rounds, Stop }
+import ./rounds { Harvester, Round, Stop }
 import ./setbacks {
   MoreThanAllotted, RepeatedMiss, Setback, are_possible, arrivals, group_left, mill_left,
   missed_loads,
@@ -14,37 +14,12 @@ import ./setbacks {
 import ./sharing { Capacity, Request }
 import ./timing { LoadWeight, Tally, Tonnes }
 
-// All that the mill supplies before the season.
-pub data Mill {
-  tonnes_per_load: LoadWeight,
-  capacity: List<Period>,
-  sweetness: List<Reading>,
-  groups: List<Group>,
-}
-
-pub Mill is Json
-
-// Growers who share harvesting machines, which can send in `capacity` loads a day among them. With
-// `rounds`, the machines cut part of one farm at a time.
-pub data Group { name: Text, capacity: Loads, growers: List<Grower>, rounds: Rounds? = none }
-
-pub data Grower { name: Text, estimate: Loads }
-
 // A grower during the season. `group` is a position in the season's groups.
 pub data Member { name: Text, group: Size, account: Account, tally: Tally = Tally {} }
 
 // One grower's loads for a day. Of those, `cut` are already cut, and `catch_up` make up for missed
 // ones. A load can be both.
 pub data Allotment { grower: Text, group: Text, loads: Loads, cut: Loads, catch_up: Missed }
-
-// A group in rounds competes as one grower, so its crop has the same limit as one grower's.
-pub data TooMuchCane { group: Text }
-
-pub TooMuchCane is Shown {
-  fn text(self) -> Text {
-    "\"{@group}\" is in rounds, so its estimates can't total more than {most_loads} loads"
-  }
-}
 
 pub data SeasonIsOver {}
 
