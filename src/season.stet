@@ -1,4 +1,6 @@
 // A crushing season, run a day at a time. This is where a user of the library starts.
+part season_terms, season_lemmas
+
 import time { Date }
 import ./accounts { Account, Loads, Missed, most_loads }
 import ./calendar { CalendarError, CrushingDay, Percent, Sweetness }
@@ -59,12 +61,6 @@ pub type Season {
     member.account.delivered == @opening_accounts[at].delivered
       and member.account.has_same_debts(@opening_accounts[at])
   }
-
-spec fn serves(harvester: Harvester, group: Int, members: [Member]) -> Bool {
-  harvester.first <= harvester.end <= members.size and every at, member in members {
-    (member.group == group) == (harvester.first <= at < harvester.end)
-  }
-}
 
 pub fn Season.new(mill: Mill) -> Season fails CalendarError | NameError | TooMuchCane {
   // Every grower starts in their own group, with their whole crop still to deliver.
@@ -149,22 +145,6 @@ fn farms_of(members: [Member], harvester: Harvester) -> List<Account> {
   accounts_of(members[harvester.first..harvester.end])
 }
 
-spec fn Member.is_new_in(self, groups: [Group]) -> Bool {
-  @group < groups.size
-    and groups[@group].growers.has(Grower { name: @name, estimate: @account.estimate })
-    and (@account.delivered, @account.cut) == (0, 0)
-    and (@account.owed, @account.dropped) == (Missed {}, Missed {})
-    and @tally == Tally {}
-}
-
-// How a day opens: the groups have their usual capacities, and no notice has changed an account.
-spec fn Season.has_just_opened(self) -> Bool {
-  @group_capacities.size == @groups.size
-    and (every at, group in @groups { @group_capacities[at] == group.capacity })
-    and @opening_accounts.size == @members.size
-    and every at, member in @members { @opening_accounts[at] == member.account }
-}
-
 // The first day that hasn't been closed, or none once the season is over.
 pub fn Season.today(self) -> CrushingDay? { @days.get(@days_closed) }
 
@@ -242,42 +222,6 @@ fn Season.largest_estimate(self, at: Size) -> Loads {
   most_loads - (crop - @members[at].account.estimate)
 }
 
-// Whether the notice's name is known, and its figure fits the grower's account and their group.
-spec fn Season.agrees_with(self, notice: Notice) -> Bool {
-  match notice {
-    :cut(news) => @account_of(news.grower) is some(account)
-      and account.delivered + news.loads <= account.estimate
-    :estimate(news) => @account_of(news.grower) is some(account)
-      and account.delivered + account.cut <= news.loads
-      and @grower_names.find(news.grower) is some(at)
-      and @can_grow_by(@members[at].group, news.loads - account.estimate)
-    :mill_capacity(_) => true
-    :group_capacity(news) => @group_names.find(news.group) is not none
-  }
-}
-
-spec fn Season.can_grow_by(self, group: Size, loads: Int) -> Bool {
-  harvester = @harvesters[group] else return true
-  @members[harvester.first..harvester.end].sum(member => member.account.estimate) + loads
-    <= 1_000_000_000
-}
-
-spec fn Season.account_of(self, grower: Text) -> Account? {
-  @members.get(try @grower_names.find(grower))?.account
-}
-
-spec fn is_noted(before: Account, after: Account, notice: Notice, opening: Account) -> Bool {
-  match notice {
-    :cut(news) => after.cut == news.loads
-      and after.estimate == before.estimate
-      and after.delivered == before.delivered
-      and after.owed == before.owed
-      and after.dropped == before.dropped
-    :estimate(news) => after.is_resized(before, news.loads, opening)
-    else => after == before
-  }
-}
-
 // Today's capacity, with the groups in the mill's order.
 pub fn Season.capacity(self) -> Capacity fails SeasonIsOver {
   claim succeeds == (@days_closed < @days.size)
@@ -339,20 +283,6 @@ pub fn Season.requests(self) -> List<Request> {
   }
 
   requests
-}
-
-// Whether the group's requests carry its harvester's plan for today.
-spec fn Season.has_plan(self, group: Size, requests: [Request]) -> Bool {
-  harvester = @harvesters[group] else return true
-  farms = @farms(harvester)
-  harvester.plan(farms, @room(group)) returns _
-    and every farm, planned in harvester.plan(farms, @room(group)) {
-      requests[harvester.first + farm].schedule is some(schedule) and schedule == planned
-    }
-}
-
-spec fn Season.farms(self, harvester: Harvester) -> [Account] {
-  @members[harvester.first..harvester.end].map(member => member.account)
 }
 
 // The most loads that the group can be allotted today.
@@ -530,13 +460,6 @@ fn Season.move_harvesters(edit self, deliveries: [Delivery], date: Date) {
   }
 }
 
-// Whether the round loads in the group's allotments are just those that its route leads to.
-spec fn Season.has_moved(self, group: Size, moved: Harvester?, deliveries: [Delivery]) -> Bool {
-  harvester = @harvesters[group] else return moved is none
-  allotted = deliveries[harvester.first..harvester.end].map(delivery => delivery.allotment.loads)
-  moved is some(after) and harvester.outset(@farms(harvester)).ends_at(after.stop(), allotted)
-}
-
 // What the setbacks leave of today's allotments, for each member.
 fn Season.deliveries(self, setbacks: [Setback]) -> List<Delivery> {
   claim succeeds
@@ -606,53 +529,6 @@ fn Season.limited_to(self, allotments: [Allotment]) -> List<Request> {
   var requests = @requests()
   for at, edit request in requests { request.ready = allotments[at].loads }
   requests
-}
-
-spec fn Member.has_recorded(
-  self,
-  before: Member,
-  delivery: Delivery,
-  weight: LoadWeight,
-  sweetness: Percent,
-) -> Bool {
-  (@name, @group) == (before.name, before.group)
-    and @account.is_settled(before.account, delivery.allotment.loads, delivery.missed)
-    and @tally.has_added(before.tally, delivery.arrived(), weight, sweetness)
-}
-
-spec fn Delivery.arrived(self) -> Int {
-  @allotment.loads - @missed.stoppage - @missed.field - @missed.choice
-}
-
-spec fn all_loads(deliveries: [Delivery]) -> Int { deliveries.sum(delivery => delivery.arrived()) }
-
-spec fn loads_from(deliveries: [Delivery], group: Text) -> Int {
-  deliveries.sum(delivery => if delivery.allotment.group == group { delivery.arrived() } else { 0 })
-}
-
-proof fn idle_growers_add_nothing(deliveries: [Delivery]) {
-  require every delivery in deliveries { delivery.missed.total() <= delivery.allotment.loads }
-
-  spec listed = deliveries.filter(delivery => delivery.allotment.loads > 0)
-  claim all_loads(listed) == all_loads(deliveries)
-  claim every group: Text { loads_from(listed, group) == loads_from(deliveries, group) }
-}
-
-// A group's total is the same whether its growers are found by its name or by its position.
-proof fn totals_agree(
-  deliveries: [Delivery],
-  name: Text,
-  requests: [Request],
-  loads: [Int],
-  group: Int,
-) {
-  require requests.size == deliveries.size, loads.size == deliveries.size
-  require every at, delivery in deliveries {
-    loads[at] == delivery.arrived()
-      and (delivery.allotment.group == name) == (requests[at].group == group)
-  }
-
-  claim loads_from(deliveries, name) == sharing.group_total(requests, loads, group)
 }
 
 // One grower's season so far. `sweetness` is their average, and `gain` is negative for a loss.
