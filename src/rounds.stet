@@ -146,6 +146,12 @@ pub fn Harvester.new(rounds: Rounds, first: Size, end: Size) -> Harvester {
   Harvester { rounds, first, end }
 }
 
+// Picks out its farms' items, from a list that has one for each of the season's members.
+pub fn Harvester.own<T>(self, all: [T]) -> [T] { all[@first..@end] }
+
+// The position of one of its farms among the season's members.
+pub fn Harvester.member(self, farm: Size) -> Size { @first + farm }
+
 // It only moves to cut a load, so it's wherever the last one was.
 pub fn Harvester.stop(self) -> Stop { @stays.last()?.stop else Stop { round: 1, farm: 0 } }
 

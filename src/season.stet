@@ -17,7 +17,7 @@ import ./figures { Group, Grower, Mill, TooMuchCane }
 import ./money { Money, Price }
 import ./names { NameError, Names }
 import ./notices { GrowerLoads, Notice, NoticeError }
-import ./rounds { Harvester, Round, Stop }
+import ./rounds { Harvester, Round, Schedule, Stop }
 import ./setbacks {
   MoreThanAllotted, RepeatedMiss, Setback, are_possible, arrivals, group_left, mill_left,
   missed_loads,
@@ -97,38 +97,8 @@ pub fn Season.new(mill: Mill) -> Season fails CalendarError | NameError | TooMuc
     }
   }
 
-  var members = List<Member>(), harvesters = List<Harvester?>()
-  for position, group in mill.groups {
-    invariant harvesters.size == position and every member in members { member.group < position }
-    invariant every earlier, machines in harvesters {
-      machines?.rounds == mill.groups[earlier].rounds
-        and if machines is some(harvester) { serves(harvester, earlier, members) } else { true }
-    }
-
-    invariant every earlier, machines in harvesters {
-      if machines is some(harvester) {
-        harvester.stays.is_empty()
-          and mill.groups[earlier].growers.sum(grower => grower.estimate) <= most_loads
-      }
-    }
-
-    if group.rounds is not none and group.growers.sum(grower => Int(grower.estimate)) > most_loads {
-      fail TooMuchCane { group: group.name }
-    }
-
-    first = members.size
-    harvesters.push(
-      group.rounds.map(count => Harvester.new(count, first, first + group.growers.size))
-    )
-    for grower in group.growers {
-      members.push(Member {
-        name: grower.name,
-        group: position,
-        account: Account.new(grower.estimate),
-      })
-    }
-  }
-
+  members = members_of(mill.groups)
+  harvesters = harvesters_for(mill.groups, members)
   Season {
     days: calendar.crushing_days(mill.capacity, mill.sweetness),
     grower_names: Names.new(:grower, members.map(member => member.name)),
@@ -140,6 +110,23 @@ pub fn Season.new(mill: Mill) -> Season fails CalendarError | NameError | TooMuc
     group_capacities: usual_capacities(mill.groups),
     harvesters,
   }
+}
+
+fn members_of(groups: [Group]) -> List<Member> {
+  claim are_in_group_order(result)
+
+  var members = List<Member>()
+  for position, group in groups {
+    for grower in group.growers {
+      members.push(Member {
+        name: grower.name,
+        group: position,
+        account: Account.new(grower.estimate),
+      })
+    }
+  }
+
+  members
 }
 
 fn usual_capacities(groups: [Group]) -> List<Loads> { groups.map(group => group.capacity) }

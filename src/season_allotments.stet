@@ -68,34 +68,6 @@ pub fn Season.requests(self) -> List<Request> {
     ready: member.account.left(),
   })
 
-  for group, machines in @harvesters {
-    invariant every at, member in @members {
-      (requests[at].group, requests[at].account) == (member.group, member.account)
-        and member.account.delivered + requests[at].ready == member.account.estimate
-        and (@groups[member.group].rounds is not none or requests[at].schedule is none)
-    }
-
-    invariant every earlier in 0..group { @has_plan(earlier, requests) }
-
-    harvester = machines else continue
-    plan = harvester.plan(farms_of(@members, harvester), @room(group))
-    spec before = requests
-    spec schedules = plan
-    for farm, schedule in take plan {
-      invariant requests.size == before.size and every at, request in requests {
-        if harvester.first <= at < harvester.first + farm {
-          (request.group, request.account, request.ready)
-              == (before[at].group, before[at].account, before[at].ready)
-            and request.schedule is some(given)
-            and given == schedules[at - harvester.first]
-        } else {
-          request == before[at]
-        }
-      }
-
-      requests[harvester.first + farm].schedule = Frozen.of(schedule)
-    }
-  }
-
+  @add_schedules(edit requests)
   requests
 }

@@ -67,7 +67,7 @@ pub fn Season.visits(self) -> List<Visit> {
     for stay in harvester.stays {
       visits.push(Visit {
         group: @groups[group].name,
-        grower: @members[harvester.first + stay.stop.farm].name,
+        grower: @members[harvester.member(stay.stop.farm)].name,
         from: stay.from,
         to: stay.to,
         round: stay.stop.round,

@@ -83,6 +83,12 @@ spec fn loads_from(deliveries: [Delivery], group: Text) -> Int {
 
 // Harvesters.
 
+spec fn are_in_group_order(members: [Member]) -> Bool {
+  every at, later in members {
+    every earlier in 0..at { members[earlier].group <= later.group }
+  }
+}
+
 spec fn serves(harvester: Harvester, group: Int, members: [Member]) -> Bool {
   harvester.first <= harvester.end <= members.size and every at, member in members {
     (member.group == group) == (harvester.first <= at < harvester.end)
@@ -91,6 +97,24 @@ spec fn serves(harvester: Harvester, group: Int, members: [Member]) -> Bool {
 
 spec fn Season.farms(self, harvester: Harvester) -> [Account] {
   @members[harvester.first..harvester.end].map(member => member.account)
+}
+
+// Whether two requests differ in nothing but their schedules.
+spec fn is_same_call(one: Request, other: Request) -> Bool {
+  (one.group, one.account, one.ready) == (other.group, other.account, other.ready)
+}
+
+// Whether the requests from `first` on now have these schedules, and nothing else has changed.
+spec fn has_handed_out(after: [Request], before: [Request], first: Int, plan: [Schedule]) -> Bool {
+  after.size == before.size and every at, request in after {
+    if first <= at < first + plan.size {
+      is_same_call(request, before[at])
+        and request.schedule is some(given)
+        and given == plan[at - first]
+    } else {
+      request == before[at]
+    }
+  }
 }
 
 // Whether the group's requests carry its harvester's plan for today.
