@@ -70,32 +70,12 @@ pub fn Season.close_day(edit self, setbacks: [Setback] = []) -> DayReport
 
   day = @today() else fail SeasonIsOver {}
   all = @deliveries(setbacks)
-  spec due = all
   @move_harvesters(all, day.date)
-
-  // Reports are kept for a whole season, so this is a new list, with no room for idle growers.
-  var deliveries = List<Delivery>()
-  for at, delivery in take all {
-    invariant deliveries == due[..at].filter(earlier => earlier.allotment.loads > 0)
-    invariant every other, member in @members {
-      if other < at {
-        member.has_recorded(before.members[other], due[other], @tonnes_per_load, day.sweetness)
-      } else {
-        member == before.members[other]
-      }
-    }
-
-    if delivery.allotment.loads == 0 { continue }
-    edit member = @members[at]
-    member.account.settle(delivery.allotment.loads, delivery.missed)
-    member.tally.add(delivery.loads(), @tonnes_per_load, day.sweetness)
-    deliveries.push(delivery)
-  }
+  deliveries = record(edit @members, all, @tonnes_per_load, day.sweetness)
 
   @days_closed += 1
   @group_capacities = usual_capacities(@groups)
   @opening_accounts = accounts_of(@members)
-  proof idle_growers_add_nothing(due)
   DayReport { day, deliveries }
 }
 
@@ -168,4 +148,47 @@ fn Season.limited_to(self, allotments: [Allotment]) -> List<Request> {
   var requests = @requests()
   for at, edit request in requests { request.ready = allotments[at].loads }
   requests
+}
+
+// Enters each member's delivery in their account and their tally. Returns the deliveries of those
+// who were allotted anything.
+fn record(
+  edit members: [Member],
+  take all: List<Delivery>,
+  weight: LoadWeight,
+  sweetness: Percent,
+) -> List<Delivery> {
+  proved require all.size == members.size
+  proved require every delivery in all { delivery.missed.total() <= delivery.allotment.loads }
+
+  spec before = old members
+  spec due = old all
+  claim result == due.filter(delivery => delivery.allotment.loads > 0)
+  claim every at, member in members { member.has_recorded(before[at], due[at], weight, sweetness) }
+
+  // Leaving out the others changes no total.
+  claim all_loads(result) == all_loads(due)
+  claim every group: Text { loads_from(result, group) == loads_from(due, group) }
+
+  // Reports are kept for a whole season, so this is a new list, with no room for idle growers.
+  var deliveries = List<Delivery>()
+  for at, delivery in take all {
+    invariant deliveries == due[..at].filter(earlier => earlier.allotment.loads > 0)
+    invariant every other, member in members {
+      if other < at {
+        member.has_recorded(before[other], due[other], weight, sweetness)
+      } else {
+        member == before[other]
+      }
+    }
+
+    if delivery.allotment.loads == 0 { continue }
+    edit member = members[at]
+    member.account.settle(delivery.allotment.loads, delivery.missed)
+    member.tally.add(delivery.loads(), weight, sweetness)
+    deliveries.push(delivery)
+  }
+
+  proof idle_growers_add_nothing(due)
+  deliveries
 }
