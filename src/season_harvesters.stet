@@ -6,6 +6,19 @@ part of season
 fn harvesters_for(groups: [Group], members: [Member]) -> List<Harvester?> {
   proved require are_in_group_order(members)
 
+  claim if succeeds {
+    result.size == groups.size and every group in 0..groups.size {
+      result[group]?.rounds == groups[group].rounds
+        and if result[group] is some(harvester) {
+          serves(harvester, group, members)
+            and harvester.stays.is_empty()
+            and groups[group].growers.sum(grower => grower.estimate) <= most_loads
+        } else {
+          true
+        }
+    }
+  }
+
   for group in groups {
     if group.rounds is not none and group.growers.sum(grower => Int(grower.estimate)) > most_loads {
       fail TooMuchCane { group: group.name }
