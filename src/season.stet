@@ -19,7 +19,7 @@ import ./names { NameError, Names }
 import ./notices { GrowerLoads, Notice, NoticeError }
 import ./rounds { Harvester, Round, Schedule, Stop }
 import ./setbacks {
-  MoreThanAllotted, RepeatedMiss, Setback, are_possible, arrivals, group_left, mill_left,
+  MoreThanAllotted, RepeatedMiss, Setback, are_possible, group_left, loads_crushed, mill_left,
   missed_loads,
 }
 import ./sharing { Capacity, Request }

@@ -126,11 +126,11 @@ fn Season.deliveries(self, setbacks: [Setback]) -> List<Delivery> {
     deliveries.push(Delivery { allotment, missed: missed[at] })
   }
 
-  spec arrived = arrivals(allotted, missed)
+  spec crushed = loads_crushed(allotted, missed)
   prove every at, group in @groups {
-    loads_from(deliveries, group.name) == sharing.group_total(allotted, arrived, at)
+    loads_from(deliveries, group.name) == sharing.group_total(allotted, crushed, at)
   } by {
-    totals_agree(deliveries, group.name, allotted, arrived, at)
+    totals_agree(deliveries, group.name, allotted, crushed, at)
   }
 
   deliveries

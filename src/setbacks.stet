@@ -57,14 +57,14 @@ pub fn missed_loads(
       and every at, request in allotted { result[at].total() <= request.ready }
   }
 
-  // What arrives fits the capacity that the setbacks left.
+  // What's crushed fits the capacity that the setbacks left.
   claim if succeeds {
-    arrivals(allotted, result).sum() <= mill_left(planned.mill, setbacks)
+    loads_crushed(allotted, result).sum() <= mill_left(planned.mill, setbacks)
   }
 
   claim if succeeds {
     every group, limit in planned.groups {
-      group_total(allotted, arrivals(allotted, result), group)
+      group_total(allotted, loads_crushed(allotted, result), group)
         <= group_left(limit, setbacks, groups, group)
     }
   }
@@ -82,7 +82,7 @@ pub fn missed_loads(
   claim if succeeds {
     every at, lost in result {
       if lost.stoppage > reported(setbacks, growers, at, :stoppage) {
-        arrivals(allotted, result).sum() == mill_left(planned.mill, setbacks)
+        loads_crushed(allotted, result).sum() == mill_left(planned.mill, setbacks)
       }
     }
   }
@@ -90,11 +90,11 @@ pub fn missed_loads(
   // Or to a group that sent all that it still could. The mill never owes what couldn't be sent.
   claim if succeeds {
     every group, limit in planned.groups {
-      spec sent = group_total(allotted, departures(allotted, result, setbacks, growers), group)
+      spec total = group_total(allotted, loads_sent(allotted, result, setbacks, growers), group)
       spec room = group_left(limit, setbacks, groups, group)
-      sent <= room and every at, lost in result {
+      total <= room and every at, lost in result {
         if allotted[at].group == group and lost.field > reported(setbacks, growers, at, :field) {
-          sent == room
+          total == room
         }
       }
     }
@@ -105,7 +105,7 @@ pub fn missed_loads(
     every loser, lost in result {
       every other in 0..allotted.size {
         if lost.stoppage > reported(setbacks, growers, loser, :stoppage) {
-          went_in_turn(allotted, arrivals(allotted, result), other, loser)
+          went_in_turn(allotted, loads_crushed(allotted, result), other, loser)
         }
       }
     }
@@ -117,7 +117,7 @@ pub fn missed_loads(
       every other in 0..allotted.size {
         if lost.field > reported(setbacks, growers, loser, :field)
             and allotted[other].group == allotted[loser].group {
-          went_in_turn(allotted, departures(allotted, result, setbacks, growers), other, loser)
+          went_in_turn(allotted, loads_sent(allotted, result, setbacks, growers), other, loser)
         }
       }
     }
@@ -134,7 +134,7 @@ pub fn missed_loads(
   refuse_repeats(setbacks, growers)
 
   var missed = List.filled(allotted.size, Missed {})
-  var coming = copy allotted, actual = planned
+  var coming = copy allotted, left = planned
   for done, setback in setbacks {
     invariant every at, request in allotted {
       coming[at].group == request.group
@@ -150,18 +150,18 @@ pub fn missed_loads(
     }
 
     invariant every earlier in setbacks[..done] { has_known_names(earlier, growers, groups) }
-    invariant actual.mill == mill_left(planned.mill, setbacks[..done])
+    invariant left.mill == mill_left(planned.mill, setbacks[..done])
     invariant every group, limit in planned.groups {
-      actual.groups[group] == group_left(limit, setbacks[..done], groups, group)
+      left.groups[group] == group_left(limit, setbacks[..done], groups, group)
     }
 
     match setback {
-      :mill_stoppage(stoppage) => actual.mill = min(actual.mill, stoppage.capacity)
-      :rain(Rain { group: none, capacity }) => for edit limit in actual.groups {
+      :mill_stoppage(stoppage) => left.mill = min(left.mill, stoppage.capacity)
+      :rain(Rain { group: none, capacity }) => for edit limit in left.groups {
         limit = min(limit, capacity)
       }
       :rain(Rain { group: some(group), capacity }) | :breakdown(Breakdown { group, capacity }) => {
-        edit limit = actual.groups[groups.position(group)]
+        edit limit = left.groups[groups.position(group)]
         limit = min(limit, capacity)
       }
       :missed(shortfall) => {
@@ -180,19 +180,19 @@ pub fn missed_loads(
     }
   }
 
-  (hauled, crushed) = haul_and_crush(coming, planned.mill, actual)
+  Throughput { sent, crushed } = send_and_crush(coming, planned.mill, left)
   all_missed = List.filled_by(allotted.size, at => Missed {
-    stoppage: missed[at].stoppage + hauled[at] - crushed[at],
-    field: missed[at].field + coming[at].ready - hauled[at],
+    stoppage: missed[at].stoppage + sent[at] - crushed[at],
+    field: missed[at].field + coming[at].ready - sent[at],
     choice: missed[at].choice,
   })
 
   // The totals of `coming` and `allotted` are over the same groups.
-  prove arrivals(allotted, all_missed) == crushed
-  prove departures(allotted, all_missed, setbacks, growers) == hauled
+  prove loads_crushed(allotted, all_missed) == crushed
+  prove loads_sent(allotted, all_missed, setbacks, growers) == sent
   proof sharing.fewer_loads(coming, allotted, crushed, crushed)
-  proof sharing.fewer_loads(coming, allotted, hauled, hauled)
-  proof sharing.fewer_loads(allotted, coming, hauled, hauled)
+  proof sharing.fewer_loads(coming, allotted, sent, sent)
+  proof sharing.fewer_loads(allotted, coming, sent, sent)
 
   // Any lost load leaves a total below what was allotted, and so below a limit that had room for
   // it.
@@ -204,11 +204,11 @@ pub fn missed_loads(
   }
 
   prove every at, request in allotted {
-    if hauled[at] < ready[at] {
-      group_total(allotted, hauled, request.group) < group_total(allotted, ready, request.group)
+    if sent[at] < ready[at] {
+      group_total(allotted, sent, request.group) < group_total(allotted, ready, request.group)
     }
   } by {
-    sharing.one_fewer(allotted, allotted, hauled, ready, at)
+    sharing.one_fewer(allotted, allotted, sent, ready, at)
   }
 
   all_missed
@@ -232,58 +232,58 @@ fn refuse_repeats(setbacks: [Setback], growers: Names) fails RepeatedMiss {
   }
 }
 
-// Returns the loads of each grower that their group can still send, and then those of them that the
-// mill can still crush.
-fn haul_and_crush(
-  coming: [Request],
-  planned_mill: Loads,
-  actual: Capacity,
-) -> (List<Loads>, List<Loads>) {
+// The loads of each grower that their group sent, and those of them that the mill crushed.
+data Throughput { sent: List<Loads>, crushed: List<Loads> }
+
+// Shares what's left of each group's capacity, and then of the mill's, among the loads still
+// coming.
+fn send_and_crush(coming: [Request], planned_mill: Loads, left: Capacity) -> Throughput {
   proved require coming.sum(request => request.ready) <= planned_mill
 
-  spec sent = result.0
-  spec taken = result.1
-  claim sent.size == coming.size and taken.size == coming.size
-  claim every at, request in coming { taken[at] <= sent[at] <= request.ready }
-  claim taken.sum() <= actual.mill
-  claim every group, limit in actual.groups { group_total(coming, taken, group) <= limit }
-  claim every group, limit in actual.groups { group_total(coming, sent, group) <= limit }
+  claim result.sent.size == coming.size and result.crushed.size == coming.size
+  claim every at, request in coming { result.crushed[at] <= result.sent[at] <= request.ready }
+  claim result.crushed.sum() <= left.mill
+  claim every group, limit in left.groups { group_total(coming, result.crushed, group) <= limit }
+  claim every group, limit in left.groups { group_total(coming, result.sent, group) <= limit }
   claim every at, request in coming {
-    sent[at] == request.ready or sharing.is_full(coming, actual, sent, request.group)
+    result.sent[at] == request.ready or sharing.is_full(coming, left, result.sent, request.group)
   }
 
-  claim taken.sum() == actual.mill or every at in 0..coming.size { taken[at] == sent[at] }
+  claim result.crushed.sum() == left.mill
+    or every at in 0..coming.size { result.crushed[at] == result.sent[at] }
   claim every loser in 0..coming.size {
     every other in 0..coming.size {
-      if taken[loser] < sent[loser] { went_in_turn(coming, taken, other, loser) }
+      if result.crushed[loser] < result.sent[loser] {
+        went_in_turn(coming, result.crushed, other, loser)
+      }
     }
   }
 
   claim every loser, request in coming {
     every other in 0..coming.size {
-      if sent[loser] < request.ready and coming[other].group == request.group {
-        went_in_turn(coming, sent, other, loser)
+      if result.sent[loser] < request.ready and coming[other].group == request.group {
+        went_in_turn(coming, result.sent, other, loser)
       }
     }
   }
 
-  hauled = sharing.allot(coming, Capacity { mill: planned_mill, groups: actual.groups })
-  at_mill = List.filled_by(coming.size, at => Request { ..coming[at], ready: hauled[at] })
-  crushed = sharing.allot(at_mill, actual)
+  sent = sharing.allot(coming, Capacity { mill: planned_mill, groups: left.groups })
+  at_mill = List.filled_by(coming.size, at => Request { ..coming[at], ready: sent[at] })
+  crushed = sharing.allot(at_mill, left)
 
   // A grower can't have lost a load at either step to a limit that already had room for them all.
   spec ready = coming.map(request => request.ready)
   prove every at, request in coming {
-    if hauled[at] < request.ready { hauled.sum() < ready.sum() }
+    if sent[at] < request.ready { sent.sum() < ready.sum() }
   }
 
   prove every at, request in coming {
-    if crushed[at] < hauled[at] {
-      group_total(at_mill, crushed, request.group) < group_total(coming, hauled, request.group)
+    if crushed[at] < sent[at] {
+      group_total(at_mill, crushed, request.group) < group_total(coming, sent, request.group)
     }
   }
 
-  (hauled, crushed)
+  Throughput { sent, crushed }
 }
 
 // Whether all of `other`'s loads that got through had their turn before the next of `loser`'s.
@@ -293,14 +293,14 @@ spec fn went_in_turn(requests: [Request], through: [Int], other: Size, loser: Si
       <= requests[loser].turn(loser, through[loser])
 }
 
-// The loads that each grower delivered.
-pub spec fn arrivals(allotted: [Request], missed: [Missed]) -> [Int] {
+// The loads that the mill crushed for each grower, which are those that they delivered.
+pub spec fn loads_crushed(allotted: [Request], missed: [Missed]) -> [Int] {
   range_list(0, min(allotted.size, missed.size)).map(at => allotted[at].ready - missed[at].total())
 }
 
-// The loads that each grower's group sent for them: those delivered, and those that the mill's
+// The loads that each grower's group sent for them: those crushed, and those that the mill's
 // capacity then turned away.
-pub spec fn departures(
+pub spec fn loads_sent(
   allotted: [Request],
   missed: [Missed],
   setbacks: [Setback],

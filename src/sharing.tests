@@ -144,12 +144,12 @@ fn model(farms: [Farm], mill: Int, groups: [Int]) -> List<Int> {
     }
   }
 
-  var given = List.filled(farms.size, 0), hauled = [0, 0]
+  var given = List.filled(farms.size, 0), by_group = [0, 0]
   for (_, _, _, at) in loads.sorted_by(load => load) {
     group = farms[at].group()
-    if given.sum() < mill and hauled[group] < groups[group] {
+    if given.sum() < mill and by_group[group] < groups[group] {
       given[at] += 1
-      hauled[group] += 1
+      by_group[group] += 1
     }
   }
 
