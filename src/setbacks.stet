@@ -1,9 +1,9 @@
 // What can go wrong after a day's allotments are issued, and whose loads it costs.
-part setbacks_terms
+part setbacks_damage, setbacks_terms, setbacks_lemmas
 
 import json { Json }
 import ./accounts { Loads, Missed, Priority }
-import ./names { Names }
+import ./names { NameError, Names }
 import ./sharing { Capacity, Request, group_total }
 
 pub type Setback = mill_stoppage(Stoppage) | rain(Rain) | breakdown(Breakdown) | missed(Shortfall)
@@ -132,106 +132,27 @@ pub fn missed_loads(
     succeeds and every lost in result { lost == Missed {} }
   }
 
-  // This comes first, since a repeat may also be what takes a grower past their allotment.
-  refuse_repeats(setbacks, growers)
-
-  var missed = List.filled(allotted.size, Missed {})
-  var coming = copy allotted, left = planned
-  for done, setback in setbacks {
-    invariant every at, request in allotted {
-      coming[at].group == request.group
-        and coming[at].account == request.account
-        and coming[at].schedule == request.schedule
-        and coming[at].ready + missed[at].total() == request.ready
-    }
-
-    invariant every at, lost in missed {
-      lost.stoppage == reported(setbacks[..done], growers, at, :stoppage)
-        and lost.field == reported(setbacks[..done], growers, at, :field)
-        and lost.choice == reported(setbacks[..done], growers, at, :choice)
-    }
-
-    invariant every earlier in setbacks[..done] { has_known_names(earlier, growers, groups) }
-    invariant left.mill == mill_left(planned.mill, setbacks[..done])
-    invariant every group, limit in planned.groups {
-      left.groups[group] == group_left(limit, setbacks[..done], groups, group)
-    }
-
-    match setback {
-      :mill_stoppage(stoppage) => left.mill = min(left.mill, stoppage.capacity)
-      :rain(Rain { group: none, capacity }) => for edit limit in left.groups {
-        limit = min(limit, capacity)
-      }
-      :rain(Rain { group: some(group), capacity }) | :breakdown(Breakdown { group, capacity }) => {
-        edit limit = left.groups[groups.position(group)]
-        limit = min(limit, capacity)
-      }
-      :missed(shortfall) => {
-        at = growers.position(shortfall.grower)
-        if shortfall.loads > coming[at].ready {
-          fail MoreThanAllotted { grower: shortfall.grower, allotted: allotted[at].ready }
-        }
-
-        coming[at].ready -= shortfall.loads
-        match shortfall.cause {
-          :mill_stoppage => missed[at].stoppage += shortfall.loads
-          :rain | :breakdown => missed[at].field += shortfall.loads
-          :choice => missed[at].choice += shortfall.loads
-        }
-      }
-    }
-  }
-
+  Damage { booked, left } = assess(allotted, planned, setbacks, growers, groups)
+  coming = still_coming(allotted, booked)
   Throughput { sent, crushed } = send_and_crush(coming, planned.mill, left)
-  all_missed = List.filled_by(allotted.size, at => Missed {
-    stoppage: missed[at].stoppage + sent[at] - crushed[at],
-    field: missed[at].field + coming[at].ready - sent[at],
-    choice: missed[at].choice,
+  missed = List.filled_by(allotted.size, at => Missed {
+    stoppage: booked[at].stoppage + sent[at] - crushed[at],
+    field: booked[at].field + coming[at].ready - sent[at],
+    choice: booked[at].choice,
   })
 
-  // The totals of `coming` and `allotted` are over the same groups.
-  prove loads_crushed(allotted, all_missed) == crushed
-  prove loads_sent(allotted, all_missed, setbacks, growers) == sent
-  proof sharing.fewer_loads(coming, allotted, crushed, crushed)
-  proof sharing.fewer_loads(coming, allotted, sent, sent)
-  proof sharing.fewer_loads(allotted, coming, sent, sent)
-
-  // Any lost load leaves a total below what was allotted, and so below a limit that had room for
-  // it.
-  prove ready.sum() == allotted.sum(request => request.ready)
-  prove every at in 0..allotted.size {
-    if crushed[at] < ready[at] { crushed.sum() < ready.sum() }
-  } by {
-    sharing.one_fewer(allotted, allotted, crushed, ready, at)
-  }
-
-  prove every at, request in allotted {
-    if sent[at] < ready[at] {
-      group_total(allotted, sent, request.group) < group_total(allotted, ready, request.group)
-    }
-  } by {
-    sharing.one_fewer(allotted, allotted, sent, ready, at)
-  }
-
-  all_missed
+  prove loads_crushed(allotted, missed) == crushed
+  prove loads_sent(allotted, missed, setbacks, growers) == sent
+  proof losses_lower_totals(allotted, coming, sent)
+  proof losses_lower_totals(allotted, coming, crushed)
+  missed
 }
 
-fn refuse_repeats(setbacks: [Setback], growers: Names) fails RepeatedMiss {
-  claim succeeds == has_no_repeat(setbacks, growers)
-
-  var seen = Set<(Size, Cause)>()
-  for done, setback in setbacks {
-    invariant every at: Size, cause: Cause {
-      seen.has((at, cause)) == any earlier in setbacks[..done] {
-        earlier is :missed(miss) and growers.find(miss.grower) == at and miss.cause == cause
-      }
-    }
-
-    :missed(shortfall) = setback else continue
-    grower = growers.find(shortfall.grower) else continue  // The caller refuses an unknown name.
-    if seen.has((grower, shortfall.cause)) { fail RepeatedMiss { grower: shortfall.grower } }
-    seen.add((grower, shortfall.cause))
-  }
+// The requests, less the loads that their growers are known to have missed.
+fn still_coming(allotted: [Request], booked: [Missed]) -> List<Request> {
+  var coming = copy allotted
+  for at, edit request in coming { request.ready -= booked[at].total() }
+  coming
 }
 
 // The loads of each grower that their group sent, and those of them that the mill crushed.
@@ -286,27 +207,4 @@ fn send_and_crush(coming: [Request], planned_mill: Loads, left: Capacity) -> Thr
   }
 
   Throughput { sent, crushed }
-}
-
-// If I enter any setback again, that's refused, or it changes nobody's misses and no capacity.
-pub proof fn no_setback_counts_twice(
-  setbacks: [Setback],
-  again: Size,
-  allotted: [Request],
-  growers: Names,
-  groups: Names,
-) {
-  require again < setbacks.size
-
-  spec twice = setbacks + [setbacks[again]]
-  claim if are_possible(twice, allotted, growers, groups) {
-    every grower: Int, priority: Priority {
-      reported(twice, growers, grower, priority) == reported(setbacks, growers, grower, priority)
-    }
-  }
-
-  claim every planned: Int { mill_left(planned, twice) == mill_left(planned, setbacks) }
-  claim every planned: Int, group: Int {
-    group_left(planned, twice, groups, group) == group_left(planned, setbacks, groups, group)
-  }
 }

@@ -44,7 +44,35 @@ spec fn is_same_miss(one: Setback, other: Setback, growers: Names) -> Bool {
     and first.cause == second.cause
 }
 
+spec fn Effect.is_miss(self, grower: Size, cause: Cause) -> Bool {
+  self is :on_grower(at, shortfall) and at == grower and shortfall.cause == cause
+}
+
 // What they say.
+
+// Whether each grower has just the misses that were reported, and those fit their allotment.
+spec fn is_booked(
+  booked: [Missed],
+  allotted: [Request],
+  setbacks: [Setback],
+  growers: Names,
+) -> Bool {
+  booked.size == allotted.size and every at, lost in booked {
+    lost.total() <= allotted[at].ready
+      and lost.stoppage == reported(setbacks, growers, at, :stoppage)
+      and lost.field == reported(setbacks, growers, at, :field)
+      and lost.choice == reported(setbacks, growers, at, :choice)
+  }
+}
+
+// Whether this is the capacity that the setbacks leave the mill and each group.
+spec fn is_left(left: Capacity, planned: Capacity, setbacks: [Setback], groups: Names) -> Bool {
+  left.mill == mill_left(planned.mill, setbacks)
+    and left.groups.size == planned.groups.size
+    and every group, limit in planned.groups {
+      left.groups[group] == group_left(limit, setbacks, groups, group)
+    }
+}
 
 // The loads that the setbacks say one grower missed, for causes that are owed with that priority.
 pub spec fn reported(setbacks: [Setback], growers: Names, grower: Int, priority: Priority) -> Int {
