@@ -34,11 +34,12 @@ pub fn allotments(days: [DayReport]) -> Table {
 
 // With `values`, which has one for each outcome, there's a last column for them.
 pub fn timing(outcomes: [Outcome], values: List<Money>?) -> Table {
-  var rows: List<List<Text>> = [
-    ["group", "grower", "delivered", "left", "sweetness", "sugar", "gain"],
-  ]
-  for outcome in outcomes {
-    rows.push([
+  var header: List<Text> = ["group", "grower", "delivered", "left", "sweetness", "sugar", "gain"]
+  if values is not none { header.push("value") }
+
+  var rows: List<List<Text>> = [header]
+  for at, outcome in outcomes {
+    var row: List<Text> = [
       outcome.group,
       outcome.grower,
       "{outcome.delivered}",
@@ -46,12 +47,9 @@ pub fn timing(outcomes: [Outcome], values: List<Money>?) -> Table {
       if outcome.sweetness is some(average) { "{average}" } else { "" },
       "{outcome.sugar}",
       "{outcome.gain}",
-    ])
-  }
-
-  if values is some(column) {
-    rows[0].push("value")
-    for at, value in column { rows[at + 1].push("{value}") }
+    ]
+    if values is some(column) { row.push("{column[at]}") }
+    rows.push(row)
   }
 
   Table { rows, label_columns: 2 }
