@@ -9,7 +9,7 @@ import ./diary { Entry }
 import ./figures { Mill }
 import ./money { Money, Price }
 import ./reports { Table }
-import ./season { Season }
+import ./season { DayReport, Season }
 
 // Once there are values, nothing is printed without a warning unless the diary reaches every day
 // that was counted.
@@ -35,27 +35,26 @@ data Options {
 type AtMostOneFile = List<cli.File> where it.size <= 1, "can only be given once"
 
 type Command =
-  | allotments(mill: cli.File, Allotments)  // list each day's truckloads
-  | timing(mill: cli.File, Timing)          // list each grower's gain or loss from timing
+  | allotments(mill: cli.File, OneDay)      // list each day's truckloads
+  | timing(mill: cli.File, SoFar, Pricing)  // list each grower's gain or loss from timing
   | visits(mill: cli.File, SoFar)           // list when the harvester is at each farm
 
-data Allotments {
+data OneDay {
   date: Date?,  // list only this day
-}
-
-data Timing {
-  through: Date?,      // count only as far as this day
-  price: GivenPrice?,  // also list what each gain is worth, at this price for a tonne of sugar
 }
 
 data SoFar {
   through: Date?,  // count only as far as this day
 }
 
+data Pricing {
+  price: GivenPrice?,  // also list what each gain is worth, at this price for a tonne of sugar
+}
+
 Options is cli.Cli { diary as "--diary FILE", command as "COMMAND" }
-Allotments is cli.Cli { date as "--date DATE" }
-Timing is cli.Cli { through as "--through DATE", price as "--price PRICE" }
+OneDay is cli.Cli { date as "--date DATE" }
 SoFar is cli.Cli { through as "--through DATE" }
+Pricing is cli.Cli { price as "--price PRICE" }
 
 // A Price by itself could also be written with a sign, an exponent or further zeros.
 data GivenPrice { per_tonne: Price }
@@ -89,19 +88,12 @@ fn read_json<T: Json + Owned>(file: cli.File, what: Str) -> T {
   json.decode_strict<T>(contents) catch e { fail bad_data("{what}: {e}") }
 }
 
-fn run(options: Options) {
-  (mill_file, last_day) = match options.command {
-    :allotments(mill, only) => (mill, only.date)
-    :timing(mill, asked) => (mill, asked.through)
-    :visits(mill, until) => (mill, until.through)
-  }
+// A season that has been run from its diary, with a report for each day that was closed.
+data Replayed { season: Season, entries: List<Entry>, days: List<DayReport> }
 
+fn replay_files(mill_file: cli.File, diary_file: cli.File?, last_day: Date?) -> Replayed {
   mill = read_json<Mill>(mill_file, "mill")
-  entries = if options.diary.first() is some(file) {
-    read_json<List<Entry>>(file, "diary")
-  } else {
-    []
-  }
+  entries = if diary_file is some(file) { read_json<List<Entry>>(file, "diary") } else { [] }
 
   var season = Season.new(mill) catch e { fail bad_data("mill: {e}") }
   if last_day is some(date) and not season.is_open_on(date) {
@@ -109,21 +101,38 @@ fn run(options: Options) {
   }
 
   days = diary.replay(edit season, entries, last_day) catch e { fail bad_data("diary: {e}") }
-  report = match options.command {
-    :allotments(_, _) =>
-      reports.allotments(if last_day is none { days[..] } else { days.last_items(1) })
-    :timing(_, asked) => {
-      // This comes before the report, since a reader that stops early ends the program.
-      if asked.price is not none and diary.forecast_from(entries, days) is some(date) {
-        io.print_error("cane-shares: the values are a forecast from {date}")
-      }
+  Replayed { season, entries, days }
+}
 
-      reports.timing(season.outcomes(), asked.price.map(price => season.values(price.per_tonne)))
-    }
-    :visits(_, _) => reports.visits(season.visits())
+fn run(options: Options) {
+  match options.command {
+    :allotments(mill, only) => list_allotments(options, mill, only.date)
+    :timing(mill, so_far, pricing) =>
+      list_timing(options, mill, so_far.through, pricing.price?.per_tonne)
+    :visits(mill, so_far) => list_visits(options, mill, so_far.through)
   }
+}
 
-  print(report, options.csv)
+fn list_allotments(options: Options, mill: cli.File, date: Date?) {
+  Replayed { season, days, .. } = replay_files(mill, options.diary.first(), date)
+  print(reports.allotments(if date is none { days[..] } else { days.last_items(1) }), options.csv)
+  warn_of_cane_left(season)
+}
+
+fn list_timing(options: Options, mill: cli.File, through: Date?, price: Price?) {
+  Replayed { season, entries, days } = replay_files(mill, options.diary.first(), through)
+
+  // This comes before the report, since a reader that stops early ends the program.
+  if price is not none { warn_of_forecast(entries, days) }
+
+  values = price.map(per_tonne => season.values(per_tonne))
+  print(reports.timing(season.outcomes(), values), options.csv)
+  warn_of_cane_left(season)
+}
+
+fn list_visits(options: Options, mill: cli.File, through: Date?) {
+  Replayed { season, .. } = replay_files(mill, options.diary.first(), through)
+  print(reports.visits(season.visits()), options.csv)
   warn_of_cane_left(season)
 }
 
@@ -132,6 +141,11 @@ fn print(report: Table, as_csv: Bool) {
   io.with_stdout(add => add(text)) catch e {
     fail Failure { exit_code: 3, message: "the output is incomplete: {e}" }
   }
+}
+
+fn warn_of_forecast(entries: [Entry], days: [DayReport]) {
+  date = diary.forecast_from(entries, days) else return
+  io.print_error("cane-shares: the values are a forecast from {date}")
 }
 
 fn warn_of_cane_left(season: Season) {
