@@ -150,7 +150,7 @@ spec fn half_loads_done(request: Request, ahead: Int) -> Int {
   account = request.account
   skipped = if rank(account, ahead) == 4 { 0 } else { account.owed.choice }
   done = account.delivered + skipped + ahead
-  2 * (if schedule_for(request, ahead) is some(group) { group.place(done) } else { done }) + 1
+  2 * (if schedule_for(request, ahead) is some(schedule) { schedule.place(done) } else { done }) + 1
 }
 
 spec fn crop(request: Request, ahead: Int) -> Loads {

@@ -47,17 +47,17 @@ proof fn allotted_along_route(
     == min(outset.all_after(stints, 0) + room, all_estimates(outset.farms))
 
   claim every count in 0..=stints.size {
-    outset.has_reached(stints, count, allotted) or outset.is_within(stints, count, allotted)
+    outset.has_reached(stints, count, allotted) or outset.has_not_passed(stints, count, allotted)
   }
 
-  claim outset.is_within(stints, stints.size, allotted)
+  claim outset.has_not_passed(stints, stints.size, allotted)
 
   spec all = range_list(0, outset.farms.size)
   prove every count in 0..=stints.size {
-    outset.has_reached(stints, count, allotted) or outset.is_within(stints, count, allotted)
+    outset.has_reached(stints, count, allotted) or outset.has_not_passed(stints, count, allotted)
   }
 
-  totals_agree(outset, stints, stints.size)
+  running_total_adds_up(outset, stints, stints.size)
   prove all.sum(farm => outset.done_with(allotted, farm)) <= all_estimates(outset.farms)
   prove all.sum(farm => outset.done_with(allotted, farm))
     <= outset.all_after(stints, 0) + allotted.sum()
@@ -69,14 +69,14 @@ spec fn Outset.has_reached(self, stints: [Stint], count: Int, allotted: [Loads])
   }
 }
 
-spec fn Outset.is_within(self, stints: [Stint], count: Int, allotted: [Loads]) -> Bool {
+spec fn Outset.has_not_passed(self, stints: [Stint], count: Int, allotted: [Loads]) -> Bool {
   every farm in 0..@farms.size {
     @done_with(allotted, farm) <= @done_after(stints, count, farm)
   }
 }
 
 // The group's running total is the sum of what its farms have done.
-proof fn totals_agree(outset: Outset, stints: [Stint], count: Int) {
+proof fn running_total_adds_up(outset: Outset, stints: [Stint], count: Int) {
   require outset.leads_to(stints), 0 <= count <= stints.size, outset.farms.size <= 1 << 56
   decreases count
 
@@ -84,7 +84,7 @@ proof fn totals_agree(outset: Outset, stints: [Stint], count: Int) {
   claim outset.all_after(stints, count) == all.sum(farm => outset.done_after(stints, count, farm))
 
   if count > 0 {
-    totals_agree(outset, stints, count - 1)
+    running_total_adds_up(outset, stints, count - 1)
     sum_differs_at(
       all,
       stints[count - 1].stop.farm,

@@ -56,9 +56,9 @@ pub type Season {
   claim every member in @members { member.group < @groups.size }
 
   // A group has a harvester if it's in rounds, whose farms are just that group's members.
-  claim @harvesters.size == @groups.size and every group, machines in @harvesters {
-    machines?.rounds == @groups[group].rounds
-      and if machines is some(harvester) { serves(harvester, group, @members) } else { true }
+  claim @harvesters.size == @groups.size and every group, maybe_harvester in @harvesters {
+    maybe_harvester?.rounds == @groups[group].rounds
+      and if maybe_harvester is some(harvester) { serves(harvester, group, @members) } else { true }
   }
 
   // Going back to the day's opening account loses no delivery, and no load that was missed.
@@ -89,8 +89,8 @@ pub fn Season.new(mill: Mill) -> Season fails CalendarError | NameError | TooMuc
 
   // Each harvester starts at its first farm, and its group's crop is within the limit.
   claim if succeeds {
-    every group, machines in result.harvesters {
-      if machines is some(harvester) {
+    every group, maybe_harvester in result.harvesters {
+      if maybe_harvester is some(harvester) {
         harvester.stop() == Stop { round: 1, farm: 0 }
           and mill.groups[group].growers.sum(grower => grower.estimate) <= 1_000_000_000
       }

@@ -42,8 +42,8 @@ pub fn Season.close_day(edit self, setbacks: [Setback] = []) -> DayReport
 
   // The round loads follow each harvester's route, and it stays where the last one was allotted.
   claim if succeeds {
-    every group, machines in @harvesters {
-      before.has_moved(group, machines, before.deliveries(setbacks))
+    every group, maybe_harvester in @harvesters {
+      before.has_moved(group, maybe_harvester, before.deliveries(setbacks))
     }
   }
 
@@ -130,7 +130,7 @@ fn Season.deliveries(self, setbacks: [Setback]) -> List<Delivery> {
   prove every at, group in @groups {
     loads_from(deliveries, group.name) == sharing.group_total(allotted, crushed, at)
   } by {
-    totals_agree(deliveries, group.name, allotted, crushed, at)
+    name_finds_group_total(deliveries, group.name, allotted, crushed, at)
   }
 
   deliveries

@@ -90,14 +90,16 @@ fn Season.move_harvesters(edit self, deliveries: [Delivery], date: Date) {
 
   spec before = old self
   claim identical(self, Season { ..before, harvesters: @harvesters })
-  claim every group, machines in @harvesters { before.has_moved(group, machines, deliveries) }
+  claim every group, maybe_harvester in @harvesters {
+    before.has_moved(group, maybe_harvester, deliveries)
+  }
 
   for group in 0..@harvesters.size {
-    invariant every other, machines in @harvesters {
+    invariant every other, maybe_harvester in @harvesters {
       if other < group {
-        before.has_moved(other, machines, deliveries)
+        before.has_moved(other, maybe_harvester, deliveries)
       } else {
-        machines == before.harvesters[other]
+        maybe_harvester == before.harvesters[other]
       }
     }
 

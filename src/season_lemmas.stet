@@ -10,7 +10,7 @@ proof fn idle_growers_add_nothing(deliveries: [Delivery]) {
 }
 
 // A group's total is the same whether its growers are found by its name or by its position.
-proof fn totals_agree(
+proof fn name_finds_group_total(
   deliveries: [Delivery],
   name: Text,
   requests: [Request],

@@ -62,8 +62,8 @@ pub data Visit { group: Text, grower: Text, from: Date, to: Date, round: Round, 
 // The visits over the days that have been closed, by group and then in the order of the route.
 pub fn Season.visits(self) -> List<Visit> {
   var visits = List<Visit>()
-  for group, machines in @harvesters {
-    harvester = machines else continue
+  for group in 0..@harvesters.size {
+    harvester = @harvesters[group] else continue
     for stay in harvester.stays {
       visits.push(Visit {
         group: @groups[group].name,

@@ -9,7 +9,7 @@ pub data Capacity { mill: Loads, groups: List<Loads> }
 // One grower's call on the day's capacity, for the first `ready` loads of their queue. It has a
 // schedule if their group is in rounds.
 pub data Request { group: Size, account: Account, ready: Loads, schedule: Frozen<Schedule>? = none }
-  where ready <= account.left() and turns.is_within(account, schedule)
+  where ready <= account.left() and turns.fits_group_crop(account, schedule)
 
 internal fn Request.turn(self, grower: Size, ahead: Loads) -> Turn {
   require ahead < @account.left()

@@ -14,7 +14,7 @@ const progress_scale = 1_000_000_000_000_000_000
 // The turn of the load that has `ahead` others before it in the grower's queue. They have a
 // schedule if their group is in rounds.
 pub fn turn(account: Account, schedule: Frozen<Schedule>?, grower: Size, ahead: Loads) -> Turn {
-  require ahead < account.left(), is_within(account, schedule)
+  require ahead < account.left(), fits_group_crop(account, schedule)
 
   Turn {
     is_standing: ahead >= account.cut,
@@ -25,8 +25,8 @@ pub fn turn(account: Account, schedule: Frozen<Schedule>?, grower: Size, ahead: 
 }
 
 // A grower's crop is part of their group's.
-pub fn is_within(account: Account, schedule: Frozen<Schedule>?) -> Bool {
-  if schedule is some(group) { account.estimate <= group.crop } else { true }
+pub fn fits_group_crop(account: Account, schedule: Frozen<Schedule>?) -> Bool {
+  if schedule is some(planned) { account.estimate <= planned.crop } else { true }
 }
 
 // How far through the crop the middle of that load is. Measuring at the middle favors neither large
@@ -38,10 +38,10 @@ pub fn is_within(account: Account, schedule: Frozen<Schedule>?) -> Bool {
 // A round load is measured through the whole group's crop, so the group competes as one grower, and
 // its own loads come up in the order of its route.
 fn progress(account: Account, schedule: Frozen<Schedule>?, ahead: Loads) -> Int {
-  require ahead < account.left(), is_within(account, schedule)
+  require ahead < account.left(), fits_group_crop(account, schedule)
 
-  (done, crop) = if schedule is some(group) and account.is_round_load(ahead) {
-    (group.place(account.done(ahead)), group.crop)
+  (done, crop) = if schedule is some(planned) and account.is_round_load(ahead) {
+    (planned.place(account.done(ahead)), planned.crop)
   } else {
     skipped = if account.priority(ahead) is :choice { 0 } else { account.owed.choice }
     (account.delivered + skipped + ahead, account.estimate)
@@ -52,12 +52,12 @@ fn progress(account: Account, schedule: Frozen<Schedule>?, ahead: Loads) -> Int 
 
 // A grower's loads come up in the order of their queue, so only the first needs a place in line.
 pub proof fn turns_rise(account: Account, schedule: Frozen<Schedule>?, grower: Size, ahead: Loads) {
-  require 0 < ahead < account.left(), is_within(account, schedule)
+  require 0 < ahead < account.left(), fits_group_crop(account, schedule)
 
   claim turn(account, schedule, grower, ahead - 1) <= turn(account, schedule, grower, ahead)
 
-  if schedule is some(group) {
-    rounds.places_rise(group, account.done(ahead - 1), account.done(ahead))
+  if schedule is some(planned) {
+    rounds.places_rise(planned, account.done(ahead - 1), account.done(ahead))
   }
 }
 
