@@ -3,7 +3,8 @@
 // The loads that a grower has left form a queue, in the order of `Priority`. A day's allotment is
 // the front of that queue, and so is any cane that's already cut.
 
-// This limit keeps exact comparisons of progress within 64 bits.
+// This limit keeps exact comparisons of progress within 64 bits. The claims about a group in
+// rounds spell the figure out, so that a slip here can't change them along with the code.
 pub const most_loads = 1_000_000_000
 
 // Whole truckloads.

@@ -7,6 +7,7 @@ pub type Money = Decimal(2)
 pub type Price = Money where 0.01 <= it <= 50_000
 
 // A kilogram at a cent a tonne is worth a thousandth of a cent, so errors are counted in those.
+// The claims about values spell the figure out, so that a slip here can't change them too.
 const cent = 1_000
 
 // Returns each gain times the price, to the nearest cent. But what's taken from some growers is

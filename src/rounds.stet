@@ -1,4 +1,10 @@
 // Where a group's harvester goes, when it cuts part of one farm and then moves to the next.
+//
+// Four words are close in meaning:
+//   Stop   a place on the route, which is one farm in one round
+//   Stint  the loads that one day's plan has at a stop, which may not all be allotted
+//   Stay   the loads that were allotted at a stop, over all the days that the harvester was there
+//   Visit  a stay as the season reports it, with the names of its grower and its group
 part rounds_terms, rounds_lemmas
 
 import time { Date }

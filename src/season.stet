@@ -87,7 +87,8 @@ pub fn Season.new(mill: Mill) -> Season fails CalendarError | NameError | TooMuc
       and result.tonnes_per_load == mill.tonnes_per_load
   }
 
-  // Each harvester starts at its first farm, and its group's crop is within the limit.
+  // Each harvester starts at its first farm, and its group's crop is within the limit. That's
+  // spelled out, and isn't `most_loads`, to keep the claim independent of the code.
   claim if succeeds {
     every group, maybe_harvester in result.harvesters {
       if maybe_harvester is some(harvester) {

@@ -44,7 +44,8 @@ pub fn Season.outcomes(self) -> List<Outcome> {
 pub fn Season.values(self, price: Price) -> List<Money> {
   claim result.size == @members.size and result.sum(value => value.units) == 0
 
-  // Each grower's value is less than a cent from their own gain times the price.
+  // Each grower's value is less than a cent from their own gain times the price. The 1_000 is
+  // spelled out, to keep the claim independent of `cent` in money.stet.
   claim every at, outcome in @outcomes() {
     (result[at].units * 1_000 - outcome.gain.units * price.units).abs() < 1_000
   }

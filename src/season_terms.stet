@@ -35,6 +35,7 @@ spec fn Season.agrees_with(self, notice: Notice) -> Bool {
   }
 }
 
+// The limit is spelled out, to keep the claim independent of the code's `most_loads`.
 spec fn Season.can_grow_by(self, group: Size, loads: Int) -> Bool {
   harvester = @harvesters[group] else return true
   @members[harvester.first..harvester.end].sum(member => member.account.estimate) + loads
