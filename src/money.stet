@@ -106,6 +106,8 @@ proof fn enough_are_over(errors: [Int], count: Int) {
     // The first `count - 1` fall short of the total, so the next has to be above zero too.
     (first, rest) = (errors[..count - 1], errors[count - 1..])
     prove first.sum() <= (count - 1) * (cent / 2)
+
+    // If it weren't, the rest couldn't make up the difference.
     prove if errors[count - 1] <= 0 { rest.sum() <= 0 }
   }
 }

@@ -174,13 +174,6 @@ fn record(
   var deliveries = List<Delivery>()
   for at, delivery in take all {
     invariant deliveries == due[..at].filter(earlier => earlier.allotment.loads > 0)
-    invariant every other, member in members {
-      if other < at {
-        member.has_recorded(before[other], due[other], weight, sweetness)
-      } else {
-        member == before[other]
-      }
-    }
 
     if delivery.allotment.loads == 0 { continue }
     edit member = members[at]

@@ -75,8 +75,6 @@ fn hand_out(take plan: List<Schedule>, harvester: Harvester, edit requests: [Req
   claim has_handed_out(requests, before, harvester.first, schedules)
 
   for farm, schedule in take plan {
-    invariant has_handed_out(requests, before, harvester.first, schedules[..farm])
-
     requests[harvester.member(farm)].schedule = Frozen.of(schedule)
   }
 }

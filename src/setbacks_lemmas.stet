@@ -46,7 +46,4 @@ proof fn losses_lower_totals(allotted: [Request], coming: [Request], through: [I
   } by {
     sharing.one_fewer(allotted, allotted, through, ready, at)
   }
-
-  sharing.fewer_loads(coming, allotted, through, through)
-  sharing.fewer_loads(allotted, coming, through, through)
 }
