@@ -150,9 +150,10 @@ pub fn missed_loads(
 
 // The requests, less the loads that their growers are known to have missed.
 fn still_coming(allotted: [Request], booked: [Missed]) -> List<Request> {
-  var coming = copy allotted
-  for at, edit request in coming { request.ready -= booked[at].total() }
-  coming
+  List.filled_by(allotted.size, at => Request {
+    ..allotted[at],
+    ready: allotted[at].ready - booked[at].total(),
+  })
 }
 
 // The loads of each grower that their group sent, and those of them that the mill crushed.
