@@ -1,27 +1,78 @@
 # Sugar Mill Delivery Shares
 
-A library, and a small command, that share a mill's daily crushing capacity among cane growers so
-that each gets a fair part of the sweetest weeks.
+Cane growers are paid for sugar, and cane is sweetest in midseason, so they all want to deliver then.
+This library, and the small command that drives it, share a mill's daily crushing capacity so that
+each grower gets a fair part of the sweetest weeks. They allot each day's truckloads, arrange catching
+up after rain or a breakdown, and report what each grower gained or lost from timing.
 
-Each day's truckloads are handed out one at a time, until the mill or the grower's harvesting group
-is full. Cane that's already cut goes before standing cane. Within each of those, the order is:
+## A first run
 
-1. loads lost to a mill stoppage
-2. loads lost to rain or a breakdown
-3. ordinary loads
-4. loads that the grower missed by choice
+The mill's file describes the season. This one is [example/mill.json](example/mill.json):
 
-Among equals, the next load goes to whoever is least far through their crop. That keeps growers
-together, and lets any who fall behind catch up. A group whose harvester can't be at every farm each
-day can [harvest in rounds](#rounds).
-
-## The command
-
-    stet build
-    tmp/main allotments example/mill.json --diary example/diary.json --date 2027-07-06
-    tmp/main timing example/mill.json --diary example/diary.json
-
+```json
+{
+  "tonnes_per_load": 24,
+  "capacity": [
+    {"from": "2027-07-01", "to": "2027-08-31", "loads": 40},
+    {"from": "2027-09-03", "to": "2027-11-15", "loads": 44}
+  ],
+  "sweetness": [
+    {"date": "2027-07-01", "percent": 11.2},
+    {"date": "2027-09-10", "percent": 14.8},
+    {"date": "2027-11-15", "percent": 12.1}
+  ],
+  "groups": [
+    {"name": "River", "capacity": 30, "growers": [
+      {"name": "Alvarez", "estimate": 1800},
+      {"name": "Bhatt", "estimate": 900},
+      {"name": "Costa", "estimate": 150}
+    ]},
+    {"name": "Ridge", "capacity": 28, "growers": [
+      {"name": "Dlamini", "estimate": 1500},
+      {"name": "Evans", "estimate": 1050}
+    ]}
+  ]
+}
 ```
+
+Capacities and estimates are in truckloads. The mill is shut between its periods of `capacity`, which
+can't overlap. `sweetness` is the percentage of sugar in the cane. That curve runs straight from each
+point to the next, and has to cover the whole season. The growers in a group share harvesting
+machines, which can send in the group's `capacity` each day.
+
+Build the command with `stet build`, and then ask it for a day's allotments:
+
+```console
+$ tmp/main allotments example/mill.json --date 2027-07-05
+date        group  grower   allotted  cut  stoppage  field  choice  delivered
+2027-07-05  River  Alvarez        14    0         0      0       0         14
+2027-07-05  River  Bhatt           6    0         0      0       0          6
+2027-07-05  River  Costa           2    0         0      0       0          2
+2027-07-05  Ridge  Dlamini        10    0         0      0       0         10
+2027-07-05  Ridge  Evans           8    0         0      0       0          8
+```
+
+The diary records what didn't go to plan. This one is [example/diary.json](example/diary.json):
+
+```json
+[
+  {"date": "2027-07-05", "setbacks": [
+    {"type": "missed", "grower": "Evans", "loads": 6, "cause": "choice"},
+    {"type": "mill_stoppage", "capacity": 20}
+  ]},
+  {"date": "2027-07-06", "notices": [{"type": "cut", "grower": "Bhatt", "loads": 9}]},
+  {"date": "2027-08-09", "setbacks": [{"type": "rain", "group": "River"}]},
+  {"date": "2027-08-10", "notices": [{"type": "group_capacity", "group": "River", "loads": 0}]},
+  {"date": "2027-09-13", "setbacks": [{"type": "breakdown", "group": "Ridge", "capacity": 5}]},
+  {"date": "2027-10-01", "notices": [{"type": "estimate", "grower": "Costa", "loads": 180}]}
+]
+```
+
+It says that on July 5, Evans chose to miss six loads, and the mill stopped after crushing 20. The next
+morning, Bhatt had nine loads lying cut. So July 6 goes like this:
+
+```console
+$ tmp/main allotments example/mill.json --diary example/diary.json --date 2027-07-06
 date        group  grower   allotted  cut  stoppage  field  choice  delivered
 2027-07-06  River  Alvarez        14    0         6      0       0         14
 2027-07-06  River  Bhatt           9    9         3      0       0          9
@@ -31,9 +82,10 @@ date        group  grower   allotted  cut  stoppage  field  choice  delivered
 ```
 
 Of the loads `allotted`, `cut` are already cut, while `stoppage`, `field` (rain or a breakdown) and
-`choice` make up for missed ones.
+`choice` make up for missed ones. The `timing` report shows how fair the season was:
 
-```
+```console
+$ tmp/main timing example/mill.json --diary example/diary.json
 group  grower   delivered  left  sweetness     sugar    gain
 River  Alvarez       1800     0      13.25  5725.114  -0.944
 River  Bhatt          900     0      13.25  2862.518  -0.511
@@ -43,22 +95,42 @@ Ridge  Evans         1050     0      13.26  3340.328   0.128
 ```
 
 `sweetness` is the grower's average percentage of sugar. `sugar` is in tonnes, and `gain` is how much
-more that is than the same loads would have held at the mill's average. `--price` adds what each gain
-[is worth](#what-a-gain-is-worth).
+more that is than the same loads would have held at the mill's average.
 
-A third report, `visits`, is for groups in [rounds](#rounds). Each covers the whole season, unless
-`allotments` is given `--date`, or `timing` or `visits` is given `--through`. `--csv` prints CSV. The
-command exits with 1 for a mistake in a file, 2 for a wrong option, a second `--diary` or a file that
-can't be read, and 3 if output was lost.
+## A day's routine
 
-**The mill's file** ([example](example/mill.json)) has the weight of a truckload, periods of daily
-capacity, points on the sweetness curve, and the groups with their growers. Capacities and estimates
-are in truckloads.
+1. In the morning, add what you've learned to the diary as `notices`.
+2. Run `allotments` with `--diary` and today's `--date`, and issue those loads.
+3. In the evening, add anything that went wrong as `setbacks`.
 
-**The diary** ([example](example/diary.json)) is optional, and has an entry for each day on which
-something happened. Any other day is taken to go as allotted, so past the diary's end the reports
-are a forecast. Once the season is under way, put changes in the diary, apart from
-[three that it can't make](#editing-the-mills-file).
+When the season is over, run `timing` with [a price](#what-a-gain-is-worth) to settle pay.
+
+The command saves nothing, so every run starts again from the first day. A report covers the whole
+season, unless `allotments` is given `--date`, or `timing` or [`visits`](#rounds) is given `--through`.
+`--csv` prints it as CSV. If the season ends with cane undelivered, the command warns of that. It exits
+with 1 for a mistake in a file, 2 for a wrong option, a second `--diary` or a file that can't be read,
+and 3 if output was lost.
+
+## How loads are shared
+
+Each day's truckloads are handed out one at a time, until the mill or the grower's group is full. Cane
+that's already cut spoils, so it goes before standing cane. Within each of those, the order is:
+
+1. loads lost to a mill stoppage
+2. loads lost to rain or a breakdown
+3. ordinary loads
+4. loads that the grower missed by choice
+
+Among equals, the next load goes to whoever is least far through their crop, and a tie goes to the one
+listed first. That keeps growers together, and lets any who fall behind catch up. Progress is measured
+at the middle of the load, and counts loads missed by choice as done until they come up again. A group
+whose harvester can't be at every farm each day can [harvest in rounds](#rounds).
+
+## The diary
+
+The diary is optional, and has an entry for each day on which something happened. Any other day is
+taken to go as allotted, so past the diary's end the reports are a forecast. Once the season is under
+way, put changes in the diary, apart from [three that it can't make](#editing-the-mills-file).
 
 | `notices`, known before allotting | Fields | Meaning |
 |-|-|-|
@@ -74,11 +146,18 @@ are a forecast. Once the season is under way, put changes in the diary, apart fr
 | `rain` | `group`, `capacity` | The same, and for each group if none is named |
 | `missed` | `grower`, `loads`, `cause` | One grower's loads, missed by `mill_stoppage`, `rain`, `breakdown` or `choice` |
 
-**Enter a day's setbacks before the next day's allotments are issued.** Every run starts again from
-the first day, so a late or corrected entry rewrites the days after it. The reports then show loads
-that were never issued as delivered, with no warning, and sugar, gains and values rest on those. In
-the example mill with no diary, Alvarez is allotted 13 loads on July 6. Add rain on River for July 5
-afterwards, and the report says that Alvarez delivered 19.
+A day's notices apply in the order given, and a later one replaces an earlier one on the same thing. Of
+several setbacks that limit one capacity, the lowest counts.
+
+A smaller estimate drops ordinary loads first, and then those missed by choice, to rain or a breakdown,
+and to a stoppage. The owed ones are remembered, and a larger estimate brings them back in the opposite
+order before it adds any ordinary load.
+
+**Enter a day's setbacks before the next day's allotments are issued.** A late or corrected entry
+rewrites the days after it. The reports then show loads that were never issued as delivered, with no
+warning, and sugar, gains and values rest on those. In the example mill with no diary, Alvarez is
+allotted 13 loads on July 6. Add rain on River for July 5 afterwards, and the report says that Alvarez
+delivered 19.
 
 **A day may have only one `missed` setback for each grower and `cause`,** since the diary can't tell a
 repeat from a second miss. Enter one total. A second is refused whatever its `loads`, in the same
@@ -109,11 +188,12 @@ ten days later.
 
 ## What a gain is worth
 
-Give `timing` the price of a tonne of sugar, from 0.01 to 50000 with two decimal places at most.
+Give `timing` the price of a tonne of sugar, from 0.01 to 50000 with two decimal places at most. That
+adds a column, and changes no other.
 
-    tmp/main timing example/mill.json --diary example/diary.json --price 450.50
-
-```
+```console
+$ tmp/main timing example/mill.json --diary example/diary.json --price 450.50
+cane-shares: the values are a forecast from 2027-10-02
 group  grower   delivered  left  sweetness     sugar    gain    value
 River  Alvarez       1800     0      13.25  5725.114  -0.944  -425.27
 River  Bhatt          900     0      13.25  2862.518  -0.511  -230.20
@@ -131,12 +211,9 @@ Above, Bhatt's -230.2055 is shown as -230.20, since -230.21 would leave the mill
 
 **Don't settle pay on a forecast.** If a priced report counts any day after the diary's latest entry,
 the command first warns of it on standard error, and still exits with 0. The example diary ends on
-October 1, so the report above comes with:
-
-    cane-shares: the values are a forecast from 2027-10-02
-
-With no diary, or an empty one, the date is the season's first day. A report runs to the season's last
-day, even if the crop was in sooner, unless `--through` stops it.
+October 1, which is why the report above starts with a warning. With no diary, or an empty one, the
+forecast is from the season's first day. A report runs to the season's last day, even if the crop was
+in sooner, unless `--through` stops it.
 
 To show that a diary is up to date, add an entry that has only a date, such as `{"date": "2027-11-15"}`,
 for the latest day of the season that has gone by. Any entry counts, so **one that's made ahead of time
@@ -145,13 +222,11 @@ also silences the warning** up to its date, though those days haven't happened y
 ## Rounds
 
 Give a group `"rounds"`, from 1 to 100, and its harvester cuts part of one farm before it moves to
-the next. [example/rounds.json](example/rounds.json) is the mill above, with both groups in 4 rounds.
+the next. [example/rounds.json](example/rounds.json) is the mill above, with `"rounds": 4` after each
+group's `"capacity"`. The `visits` report lists when the harvester is at each farm:
 
-    {"name": "River", "capacity": 30, "rounds": 4, "growers": [...]}
-
-    tmp/main visits example/rounds.json --through 2027-08-10
-
-```
+```console
+$ tmp/main visits example/rounds.json --through 2027-08-10
 group  grower   from        to          round  loads
 River  Alvarez  2027-07-01  2027-07-22      1    450
 River  Bhatt    2027-07-22  2027-08-01      1    225

@@ -1,4 +1,4 @@
-// Checks the figures in README.md's warnings. test/readme.sh checks those that the command prints.
+// Checks the figures in README.md's warnings. test/readme.py checks those that the command prints.
 import json
 import ./accounts { Loads }
 import ./diary { Entry, replay }
