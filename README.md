@@ -290,88 +290,59 @@ In your own project, run `stet add FOLDER mill/cane_shares` with this folder, an
 
 ## What's proved, and what's tested
 
-Proved of a day's allotments, for any growers' accounts and any capacities:
-- They never exceed the mill's capacity, a group's, or what a grower has left.
-- The mill has capacity left unallotted only if every grower is out of cane or in a full group.
-- Cut cane goes before standing cane.
-- Within each of those, loads go in the order of the list at the top of this page. So a stoppage is
-  restored before a choice, unless the stoppage's cane is standing and the other is cut.
-- Among loads that are equal so far, the grower who is least far through their crop goes first, and
-  a tie goes to the one listed first. Progress is measured at the middle of the load, and counts
-  loads missed by choice as done until they come up again. For a round load it's the whole group's
-  progress, at that load's place on the route.
+`stet prove` checks the proofs, and `stet test --scripts` runs the tests.
 
-The last three have one exception: once a group is full, other groups' loads can pass those that it
-still has waiting.
+### Proved
 
-Proved of a season, from one day to the next:
-- It opens with the growers in the groups and the order that the mill listed, each with their whole
-  crop to deliver. Each day is shared by that day's capacities and the accounts as they stand, so the
-  promises above hold on every day.
-- What a day's report says was delivered fits the capacity that the setbacks left the mill and each
-  group. Of several setbacks, the lowest capacity counts. A day with none delivers all that was
-  allotted.
-- Loads in a `missed` setback are owed under the cause that it gives, and no others are put down to
-  choice. Any other load is lost to rain or a breakdown only if its group sent all that it still
-  could. It's lost to a stoppage only if its group could send it, and the mill crushed all that it
-  still could.
-- The capacity that a setback leaves a group or the mill goes to the loads that are still coming, in
-  the same order that they were allotted in.
-- Each grower's account and sugar move by just what the report says. Every allotted load ends up
-  delivered or owed, and nobody is owed more cane than they have. A load's sugar is its weight times
-  the day's sweetness, to the nearest kilogram.
-- A notice changes only what it names, and never what's been delivered. A group's notice lasts one
-  day.
-- No estimate forgets a missed load, changes its cause, or invents one. A smaller estimate drops
-  ordinary loads first, then those missed by choice, to rain or a breakdown, and to a stoppage. The
-  owed ones are remembered, and a larger estimate brings them back in the opposite order before it
-  adds any ordinary load. If a grower has several estimates in one morning, only the last counts.
-- A notice or a setback is refused exactly when the season is over, a name is unknown, a figure
-  doesn't fit the grower's account or allotment, a day has two `missed` setbacks for one grower and
-  cause, or an estimate takes a group in rounds past a billion loads. One that's refused leaves the
-  season as it was. In a diary, none of that day's other news is kept either.
-- A setback that's entered again, after the day's others, is refused, or changes neither the capacity
-  that's left nor the loads that anyone is said to have missed. That the reports are then the same is
-  only tested.
-- Gains and losses add up to exactly zero. Each is within a kilogram of the exact figure for the
-  loads and sugar that were recorded.
+These hold for any input, in every call that returns. They don't rule out a panic, since some indexes
+and sums are checked at run time, and so is an `Account` or a `Delivery` that a caller builds.
 
-Proved of the values that the library returns, at any price:
-- They add up to exactly zero, and each is less than a cent from that grower's gain, as it's shown,
-  times the price.
-- Each is the nearest cent, with half a cent going to the even figure, if those add up to zero. If
-  they don't, just one value is rounded the other way for each cent that they're over or short.
+- **Capacity.** A day's allotments never exceed the mill's capacity, a group's, or what a grower has
+  left. The mill has room to spare only if every grower is out of cane or in a full group.
+- **Order.** Loads go in [the order above](#how-loads-are-shared), except that once a group is full,
+  other groups' loads can pass those that it still has waiting. So a stoppage is restored before a
+  choice, unless the stoppage's cane is standing and the other is cut.
+- **Accounts.** A season opens with the growers as the mill listed them, and their whole crops to
+  deliver. Every allotted load is then delivered or owed, as the day's report says, and nobody is owed
+  more cane than they have. A day with no setbacks delivers all that was allotted.
+- **Setbacks.** What's delivered fits the capacity that the setbacks left, which is shared in the order
+  of the allotments. A `missed` load is owed under the cause that's given, and no other is put down to
+  choice. Any other is lost only to a group that sent all that it could, or else to a mill that crushed
+  all that it could. A setback that's entered again, after the day's others, is refused, or changes no
+  capacity and nobody's misses.
+- **Notices.** A notice changes only what it names, and never what's been delivered. A group's lasts one
+  day. Estimates drop and restore loads [as above](#the-diary), and a morning's last one counts. None
+  forgets a missed load, changes its cause, or invents one.
+- **Refusals.** A notice or a setback is refused exactly when the season is over, a name is unknown, a
+  figure doesn't fit the grower's account or allotment, a miss is repeated, or an estimate takes a
+  group in rounds past a billion loads. The season is then left as it was, and `replay` keeps none of
+  that day's other news. A mill that's past that limit is refused too.
+- **Rounds.** A harvester starts at its first farm, follows its route, and stays where its last round
+  load was allotted. It passes no unfinished part, and takes nobody past their part. Once a visit has
+  started, nobody else in the group gets a round load unless that day's allotments finish the part.
+  A group without rounds has no route.
+- **Gains.** A load's sugar is its weight times the day's sweetness, to the nearest kilogram. Gains and
+  losses add up to exactly zero, and each is within a kilogram of the exact figure for that sugar.
+- **Values.** The library's values add up to exactly zero, and each is less than a cent from the gain,
+  as it's shown, times the price. Each is the nearest cent, except for one value for each cent that
+  those would be over or short.
+- **Forecasts.** If the command replays the season past the diary's latest entry, it prints no values
+  without first printing something on standard error.
 
-Proved of rounds, on each day that's closed:
-- A harvester starts the season at its first farm. Each day it goes on along the route, and leaves
-  no part unfinished as it passes. It stays where its last round load was allotted, even if that load
-  is then lost.
-- Once a visit has started, nobody else in the group gets a round load unless that part is finished
-  by the same day's allotments. Within the day, round loads have their turns in the route's order.
-- No round load takes a grower past their part for the round that the harvester came in.
-- A group without rounds has no route, so its growers go by their own progress alone.
-- No mill is accepted in which a group in rounds has more than a billion loads.
+### Only tested
 
-Proved of the command:
-- If it replays the season past the diary's latest entry, it prints no values without first printing
-  on standard error. What that warning says, that it's given at no other time, and that the values
-  count just the days that were replayed, are only tested.
+- A valid mill is accepted, and each day's capacity and sweetness follow from its periods and its curve.
+- Every diary entry is applied on its own date, and in the order given.
+- A repeated setback that's accepted leaves the reports the same.
+- The three edits to the mill's file change no earlier day's loads.
+- The right spellings count as the same name, and a grower's average sweetness is right.
+- The visits report has the right rows, dates and loads, and working out a route always ends.
+- The right values are rounded the other way, and the largest gains are valued without overflow.
+- The warning of a forecast has the right words and date, and is given at no other time. The values
+  count just the days that were replayed.
+- The command reads its files and options rightly, including `--price`, and prints the library's
+  figures in the right rows and columns. A price changes no other column.
 
-The other proofs are about library calls that return. None rules out a panic: some indexes and sums
-are checked at run time, and so are the arguments of a caller who builds an `Account` or a `Delivery`
-of their own.
-
-Only tested:
-- That a valid mill is accepted, and that each day's capacity and sweetness follow from its periods
-  and its curve.
-- That every diary entry is applied, on its own date and in the order given.
-- That the three edits to the mill's file change no earlier day's loads.
-- Which spellings count as the same name, and a grower's average sweetness in the timing report.
-- The rows of the visits report, with their dates and loads, and that working out a route always ends.
-- Which values are rounded the other way, and that the largest gains can be valued without overflow.
-- The rest of the command: reading its files and options, and printing the library's figures in the right
-  rows and columns. That includes how `--price` is read, and that it changes no other column.
-
-The tests include disturbed seasons that are compared each day with a plain model of every load
-([src/model.tests](src/model.tests)), with and without rounds, and a season of 5,000 growers, whose
-reports each take under a second.
+The tests compare disturbed seasons, with and without rounds, with a plain model of every load
+([src/model.tests](src/model.tests)). They also run this page's examples, check its figures, and run a
+season of 5,000 growers, whose reports each take under a second.
