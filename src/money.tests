@@ -34,7 +34,8 @@ test "the largest gains are valued exactly at the highest prices" {
 type Kilograms = Int where -most_kilograms / 20 <= it <= most_kilograms / 20
 type Gains = List<Kilograms> where it.size <= 20
 
-// Written from NOTES.md. It has to stay clear of `values`, or one slip would change both.
+// Written from README.md and NOTES.md. It has to stay clear of `values`, or one slip would change
+// both.
 fn plain_cents(kilograms: [Int], price: Price) -> List<i128> {
   exact = kilograms.map(gain => i128(gain) * price.units)
   var cents = exact.map(figure => {
