@@ -301,7 +301,8 @@ and sums are checked at run time, and so is an `Account` or a `Delivery` that a 
   left. The mill has room to spare only if every grower is out of cane or in a full group.
 - **Order.** Loads go in [the order above](#how-loads-are-shared), except that once a group is full,
   other groups' loads can pass those that it still has waiting. So a stoppage is restored before a
-  choice, unless the stoppage's cane is standing and the other is cut.
+  choice, unless the stoppage's cane is standing and the other is cut. A round load goes by its whole
+  group's progress, at its place on the route.
 - **Accounts.** A season opens with the growers as the mill listed them, and their whole crops to
   deliver. Every allotted load is then delivered or owed, as the day's report says, and nobody is owed
   more cane than they have. A day with no setbacks delivers all that was allotted.
@@ -318,9 +319,9 @@ and sums are checked at run time, and so is an `Account` or a `Delivery` that a 
   group in rounds past a billion loads. The season is then left as it was, and `replay` keeps none of
   that day's other news. A mill that's past that limit is refused too.
 - **Rounds.** A harvester starts at its first farm, follows its route, and stays where its last round
-  load was allotted. It passes no unfinished part, and takes nobody past their part. Once a visit has
-  started, nobody else in the group gets a round load unless that day's allotments finish the part.
-  A group without rounds has no route.
+  load was allotted. It passes no unfinished part, and no round load takes a grower past their part.
+  Once a visit has started, nobody else in the group gets a round load unless that day's allotments
+  finish the part. A group without rounds has no route.
 - **Gains.** A load's sugar is its weight times the day's sweetness, to the nearest kilogram. Gains and
   losses add up to exactly zero, and each is within a kilogram of the exact figure for that sugar.
 - **Values.** The library's values add up to exactly zero, and each is less than a cent from the gain,
